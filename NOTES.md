@@ -1,0 +1,13 @@
+# Notes
+
+## Open questions
+- **Should the time allowance excuse a recording that starts late or stops early?** For now it doesn't, so that nothing passes on time that wasn't recorded. Such a recording is `incomplete`, and the caller can look at how much is missing.
+- **Is a long pause between two samples missing time?** For now it isn't, since the spec joins samples by straight lines however far apart they are. Only time before a recording's first sample or after its last is missing.
+
+## Rules that must always hold
+1. My curve always passes against itself, even with no allowance at all.
+2. Widening an allowance never turns my pass into a failure.
+3. Every stretch that my signal spends outside the tube is reported with its depth, even between samples, and no other is.
+4. Excursions come in time order, and never overlap.
+5. Time that I didn't record is reported as missing. It never passes, and no step is measured across it.
+6. A step's overshoot and settling time never make my signal look better than it was.

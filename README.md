@@ -1,0 +1,3 @@
+# curvetube
+
+A Stet package that compares a recorded signal with a reference, under tolerances in both time and value.
