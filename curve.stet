@@ -1,0 +1,95 @@
+// Signals, as samples that are joined by straight lines.
+
+// The limit leaves room to add and subtract a few numbers without overflowing an F64.
+const largest_number = 1e300
+
+pub fn is_in_range(number: F64) -> Bool { -largest_number <= number <= largest_number }
+
+pub data Sample { time: F64, value: F64 }
+
+// The time from `start` to `end`, which may be a single instant.
+pub data Span { start: F64, end: F64 }
+
+// Samples in time order. Samples that share a time are a jump, as simulators record an event.
+pub type Curve { pub readonly samples: List<Sample> }
+  claim is_valid(@samples)
+
+spec fn is_valid(samples: [Sample]) -> Bool {
+  (every sample in samples { is_in_range(sample.time) and is_in_range(sample.value) })
+    and (every i in 1..samples.size { samples[i - 1].time <= samples[i].time })
+}
+
+pub type CurveError = out_of_range(Int) | out_of_order(Int) | different_lengths
+
+pub CurveError is Shown {
+  fn text(self) -> Text {
+    match self {
+      :out_of_range(index) => "the sample at index {index} is NaN, infinite or beyond ±1e300"
+      :out_of_order(index) => "the sample at index {index} is earlier than the one before it"
+      :different_lengths => "there aren't as many values as times"
+    }
+  }
+}
+
+// Samples that are out of order are refused and not sorted, since a clock that was reset would
+// otherwise weave two runs into one.
+pub fn Curve.new(take samples: List<Sample>) -> Curve fails CurveError {
+  claim succeeds == is_valid(old samples)
+  claim if succeeds { identical(result.samples, old samples) }
+
+  for index, sample in samples {
+    invariant is_valid(samples[..index])
+
+    if not is_in_range(sample.time) or not is_in_range(sample.value) { fail :out_of_range(index) }
+    if index > 0 and sample.time < samples[index - 1].time { fail :out_of_order(index) }
+  }
+
+  Curve { samples }
+}
+
+pub fn Curve.from_columns(times: [F64], values: [F64]) -> Curve fails CurveError {
+  if times.size != values.size { fail :different_lengths }
+  Curve.new(List.filled_by(times.size, i => Sample { time: times[i], value: values[i] }))
+}
+
+// Returns the time from the first sample to the last, or none if there are no samples.
+pub fn Curve.span(self) -> Span? {
+  Span { start: (try @samples.first()).time, end: (try @samples.last()).time }
+}
+
+pub spec fn Span.has(self, time: F64) -> Bool { @start <= time <= @end }
+
+pub spec fn Curve.covers(self, time: F64) -> Bool {
+  @samples.size > 0 and @samples[0].time <= time <= @samples[@samples.size - 1].time
+}
+
+// Returns the parts of `wanted` that are before the first sample or after the last, in time order.
+pub fn Curve.missing_from(self, wanted: Span) -> List<Span> {
+  require wanted.start <= wanted.end
+
+  claim result.is_empty() == (@covers(wanted.start) and @covers(wanted.end))
+  claim every time: F64 {
+    if wanted.has(time) and not @covers(time) {
+      any span in result { span.has(time) }
+    }
+  }
+
+  claim every span in result { wanted.start <= span.start <= span.end <= wanted.end }
+  claim every span in result {
+    every time: F64 {
+      if span.start < time < span.end { not @covers(time) }
+    }
+  }
+
+  recorded = @span() else return [wanted]
+  var missing = List<Span>()
+  if wanted.start < recorded.start {
+    missing.push(Span { start: wanted.start, end: min(recorded.start, wanted.end) })
+  }
+
+  if recorded.end < wanted.end {
+    missing.push(Span { start: max(recorded.end, wanted.start), end: wanted.end })
+  }
+
+  missing
+}
