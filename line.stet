@@ -1,0 +1,74 @@
+// Straight lines, and how far one is above another.
+//
+// Rounding must never decide which of two lines is higher, or a curve could fail against itself, or
+// fail only once its tube was wider. So every sign here is exact, though sizes are rounded.
+
+import ./curve { Sample }
+import ./exact { Exact }
+
+// A gap that's smaller than this share of its terms is worked out exactly. Rounding can move a gap
+// by about 1e-15 of its terms, so one that's trusted has the right sign and at least five digits.
+const least_trusted_share = 1e-9
+
+// A line can be read at any time from its start to its end, and a level one at any time at all.
+pub data Line { start: Sample, end: Sample } where start.time < end.time
+
+pub fn Line.level(value: F64) -> Line {
+  Line { start: Sample { time: 0, value }, end: Sample { time: 1, value } }
+}
+
+pub fn Line.value_at(self, time: F64) -> F64 {
+  @unrounded_value_at(time) else interpolate(@start.value, @end.value, @share_at(time))
+}
+
+// Returns how far this line is above the other. It's zero only if they really meet.
+pub fn Line.gap_over(self, other: Line, time: F64) -> F64 {
+  if @unrounded_value_at(time) is some(mine) and other.unrounded_value_at(time) is some(theirs) {
+    return mine - theirs
+  }
+
+  offset = @start.value - other.start.value
+  gap = offset + (@climb_at(time) - other.climb_at(time))
+  terms = offset.abs() + @rise().abs() + other.rise().abs()
+  if gap.abs() > terms * least_trusted_share + F64.smallest_normal() { return gap }
+  if self == other { return 0 }
+
+  @scaled_gap_over(other, time).divide_to_float(@exact_duration().mul(other.exact_duration()))
+}
+
+// Returns the exact gap times the durations of both lines, which takes no division.
+pub fn Line.scaled_gap_over(self, other: Line, time: F64) -> Exact {
+  mine = @scaled_value_at(time).mul(other.exact_duration())
+  theirs = other.scaled_value_at(time).mul(@exact_duration())
+  mine.sub(theirs)
+}
+
+// Returns the number that's `share` of the way from `from` to `to`. It's exact at both ends, and
+// rounding can't take it past either.
+pub fn interpolate(from: F64, to: F64, share: F64) -> F64 {
+  if share == 1 { return to }
+  (from + (to - from) * share).clamp(min(from, to), max(from, to))
+}
+
+// Returns the value at a time where that takes no arithmetic.
+fn Line.unrounded_value_at(self, time: F64) -> F64? {
+  if @is_level() or time == @start.time { return @start.value }
+  if time == @end.time { @end.value } else { none }
+}
+
+fn Line.is_level(self) -> Bool { @start.value == @end.value }
+fn Line.rise(self) -> F64 { @end.value - @start.value }
+fn Line.share_at(self, time: F64) -> F64 { (time - @start.time) / (@end.time - @start.time) }
+
+fn Line.climb_at(self, time: F64) -> F64 {
+  if @is_level() { 0 } else { @rise() * @share_at(time) }
+}
+
+fn Line.exact_duration(self) -> Exact { Exact(@end.time).sub(Exact(@start.time)) }
+
+// Returns the exact value times the line's duration.
+fn Line.scaled_value_at(self, time: F64) -> Exact {
+  elapsed = Exact(time).sub(Exact(@start.time))
+  remaining = Exact(@end.time).sub(Exact(time))
+  Exact(@start.value).mul(remaining).add(Exact(@end.value).mul(elapsed))
+}
