@@ -93,3 +93,8 @@ pub fn Curve.missing_from(self, wanted: Span) -> List<Span> {
 
   missing
 }
+
+// Returns the curve upside down, so that code for its highs can also find its lows.
+pub fn Curve.mirrored(self) -> Curve {
+  Curve { samples: @samples.map(sample => Sample { time: sample.time, value: -sample.value }) }
+}

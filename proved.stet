@@ -1,0 +1,20 @@
+// Laws that compare several calls. This file is only here for its proofs.
+
+import ./ceiling { Tolerance, top_of }
+import ./curve { Sample, is_in_range }
+
+pub proof fn a_box_holds_its_sample(sample: Sample, tolerance: Tolerance) {
+  require is_in_range(sample.time), is_in_range(sample.value), tolerance.is_valid()
+
+  spec top = top_of(sample, tolerance)
+  claim top.early <= sample.time <= top.late and sample.value <= top.value
+}
+
+pub proof fn widening_never_shrinks_a_box(sample: Sample, narrow: Tolerance, wide: Tolerance) {
+  require is_in_range(sample.time), is_in_range(sample.value), narrow.is_valid(), wide.is_valid()
+  require narrow.time <= wide.time, narrow.value <= wide.value
+
+  spec small = top_of(sample, narrow)
+  spec large = top_of(sample, wide)
+  claim large.early <= small.early and small.late <= large.late and small.value <= large.value
+}
