@@ -1,0 +1,83 @@
+// Where one straight stretch of a signal is above a ceiling's three lines at once.
+
+import ./ceiling { Lines }
+import ./curve { Span }
+import ./exact { least_positive }
+import ./line { Line, interpolate }
+
+// A stretch of time above the ceiling, and the first place where it's farthest above.
+pub data Overrun { start: F64, end: F64, depth: F64, deepest_at: F64 }
+
+// How far the signal is above one line, at the two ends of a span. It's linear in between, where a
+// time is given as a share of the span.
+data Gap { line: Line, first: F64, last: F64 }
+
+fn Gap.is_opening(self) -> Bool { @first <= 0 < @last }
+fn Gap.is_closing(self) -> Bool { @first > 0 >= @last }
+fn Gap.at(self, share: F64) -> F64 { interpolate(@first, @last, share) }
+
+fn share_at_zero(first: F64, last: F64) -> F64 { first / (first - last) }
+
+// Whether there's an overrun is decided exactly. Its times and depth are rounded.
+pub fn find_overrun(signal: Line, lines: Lines, span: Span) -> Overrun? {
+  var gaps = [Gap { line: signal, first: 0, last: 0 }; 3]
+  for i, line in lines {
+    first = signal.gap_over(line, span.start)
+    last = if span.end == span.start { first } else { signal.gap_over(line, span.end) }
+    if first <= 0 and last <= 0 { return none }
+    gaps[i] = Gap { line, first, last }
+  }
+
+  var opens = 0.0, closes = 1.0
+  for gap in gaps {
+    if gap.is_closing() { closes = min(closes, share_at_zero(gap.first, gap.last)) }
+    if gap.is_opening() {
+      opens = max(opens, share_at_zero(gap.first, gap.last))
+      for other in gaps {
+        if other.is_closing() and not opens_first(signal, gap.line, other.line, span) {
+          return none
+        }
+      }
+    }
+  }
+
+  // In an overrun that's thinner than rounding, the end can come out before the start, and the
+  // depth as zero or less.
+  start = interpolate(span.start, span.end, opens)
+  end = max(start, interpolate(span.start, span.end, closes))
+  deepest = deepest_share(gaps)
+  Overrun {
+    start,
+    end,
+    depth: max(depth_at(gaps, deepest), least_positive),
+    deepest_at: interpolate(span.start, span.end, deepest).clamp(start, end),
+  }
+}
+
+// Says whether the signal gets above one line before it drops below another, as it does when it
+// cuts across a notch in the ceiling. This compares the two crossings' shares, multiplied out.
+fn opens_first(signal: Line, opening: Line, closing: Line, span: Span) -> Bool {
+  product =
+    signal.scaled_gap_over(opening, span.end).mul(signal.scaled_gap_over(closing, span.start))
+  rival = signal.scaled_gap_over(opening, span.start).mul(signal.scaled_gap_over(closing, span.end))
+  product.sub(rival).sign() > 0
+}
+
+fn depth_at(gaps: [Gap; 3], share: F64) -> F64 {
+  min(gaps[0].at(share), min(gaps[1].at(share), gaps[2].at(share)))
+}
+
+// The depth is greatest at an end of the span, or where two of the lines cross.
+fn deepest_share(gaps: [Gap; 3]) -> F64 {
+  var deepest = if depth_at(gaps, 1) > depth_at(gaps, 0) { 1.0 } else { 0.0 }
+  for (i, j) in [(0, 1), (0, 2), (1, 2)] {
+    first = gaps[i].first - gaps[j].first
+    last = gaps[i].last - gaps[j].last
+    if first.sign() * last.sign() >= 0 { continue }
+
+    share = share_at_zero(first, last)
+    if (depth_at(gaps, share), -share) > (depth_at(gaps, deepest), -deepest) { deepest = share }
+  }
+
+  deepest
+}
