@@ -1,7 +1,7 @@
 # Notes
 
 ## Open questions
-- **Should the time allowance excuse a recording that starts late or stops early?** For now it doesn't, so that nothing passes on time that wasn't recorded. Such a recording is `incomplete`, and the caller can look at how much is missing.
+- **Should the time allowance excuse a recording that starts late or stops early?** For now it doesn't, so that nothing passes on time that wasn't recorded. The caller can look at how much is missing, and let it go.
 - **Is a long pause between two samples missing time?** For now it isn't, since the spec joins samples by straight lines however far apart they are. Only time before a recording's first sample or after its last is missing.
 
 ## Rules that must always hold

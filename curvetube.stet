@@ -4,12 +4,15 @@ pub module
 
 import ./ceiling { Ceiling }
 import ./curve
+import ./excursions { are_in_order, find_excursions }
 
 pub type Sample = curve.Sample
 pub type Span = curve.Span
 pub type Curve = curve.Curve
 pub type CurveError = curve.CurveError
 pub type Tolerance = ceiling.Tolerance
+pub type Side = excursions.Side
+pub type Excursion = excursions.Excursion
 
 // Every point that's within the tolerance of some point of the reference, in both time and value,
 // from the reference's first sample to its last.
@@ -44,4 +47,42 @@ pub data Band { low: F64, high: F64 }
 pub fn Tube.band_at(self, time: F64) -> Band? {
   if not (@span.start <= time <= @span.end) { return none }
   Band { low: -@mirrored_lower.value_at(time), high: @upper.value_at(time) }
+}
+
+pub data Report {
+  excursions: List<Excursion>,  // In time order. One may end just as the next starts.
+  missing: List<Span>,          // The parts of the tube's span that the recording doesn't cover.
+}
+
+pub fn Report.passes(self) -> Bool { @excursions.is_empty() and @missing.is_empty() }
+
+// Any part of the recording that's before or after the tube's span isn't judged.
+pub fn Tube.check(self, recording: Curve) -> Report {
+  claim are_in_order(result.excursions)
+  claim every time: F64 {
+    if @span.has(time) and not recording.covers(time) {
+      not result.passes() and any span in result.missing { span.has(time) }
+    }
+  }
+
+  claim every span in result.missing {
+    every time: F64 {
+      if span.start < time < span.end { not recording.covers(time) }
+    }
+  }
+
+  claim if recording.covers(@span.start) and recording.covers(@span.end) {
+    result.missing.is_empty()
+  }
+
+  Report { excursions: @excursions_of(recording), missing: recording.missing_from(@span) }
+}
+
+fn Tube.excursions_of(self, recording: Curve) -> List<Excursion> {
+  claim are_in_order(result)
+
+  recorded = recording.span() else return []
+  shared = Span { start: max(@span.start, recorded.start), end: min(@span.end, recorded.end) }
+  if shared.start > shared.end { return [] }
+  find_excursions(@upper, @mirrored_lower, recording, shared)
 }
