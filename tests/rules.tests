@@ -1,0 +1,111 @@
+// Tries the package's promises on numbers that round, from the tiniest to the largest allowed.
+
+import curvetube { Curve, Sample, Tolerance, Tube }
+import random
+import ./helpers { curve_of, tube_of }
+
+// The samples are uneven, and some are only a rounding apart or at the same time.
+fn random_curve(edit rng: random.Rng, second: F64 = 1, volt: F64 = 1) -> Curve {
+  var times: List<F64> = [0, second]
+  for _ in 0..rng.below(10) {
+    time = rng.float() * second
+    times.push(time)
+    if rng.chance(0.2) {
+      times.push(if rng.chance(0.5) { time } else { time.nextafter(second) })
+    }
+  }
+
+  Curve.new(times.sorted().map(time => Sample { time, value: (2 * rng.float() - 1) * volt }))
+}
+
+test "a curve passes against itself" (seed: Int) {
+  var rng = random.new(seed)
+  second = each(1e-320, 1.0, 1e300)
+  volt = each(1e-320, 1.0, 1e300)
+  curve = random_curve(edit rng, second, volt)
+  for time in [0, 1e-17, 1e-16, rng.float(), 1] {
+    for value in [0, 1e-16, 1] {
+      tube = Tube.new(curve, Tolerance { time: time * second, value: value * volt })
+      expect tube.check(curve).passes()
+    }
+  }
+}
+
+test "a straight line passes however it's sampled, with no allowance" {
+  coarse: List<(F64, F64)> = [(0, 0), (9, 3), (30, 10)]
+  fine = List.filled_by(11, i => (F64(3 * i), F64(i)))
+  expect tube_of(coarse, time: 0, value: 0).check(curve_of(fine)).passes()
+  expect tube_of(fine, time: 0, value: 0).check(curve_of(coarse)).passes()
+}
+
+// Rounding could only break the rule where the verdict turns, so this finds that spot by bisection,
+// and then tries each neighboring float.
+test "widening by the least amount never turns a pass into a failure" (seed: Int) {
+  var rng = random.new(seed)
+  reference = random_curve(edit rng)
+  recording = random_curve(edit rng)
+  start = Tolerance { time: rng.float() / 8, value: rng.float() }
+  widens_time = rng.chance(0.5)
+
+  var failing = u64(0), passing = F64(2).bits()
+  while passing - failing > 1 {
+    middle = failing + (passing - failing) / 2
+    tube = Tube.new(reference, with_allowance(start, widens_time, F64.from_bits(middle)))
+    if tube.check(recording).passes() { passing = middle } else { failing = middle }
+  }
+
+  var has_passed = false
+  for bits in max(passing, 20) - 20..passing + 20 {
+    tube = Tube.new(reference, with_allowance(start, widens_time, F64.from_bits(bits)))
+    passes = tube.check(recording).passes()
+    expect passes or not has_passed
+    has_passed = passes
+  }
+}
+
+fn with_allowance(tolerance: Tolerance, is_time: Bool, allowance: F64) -> Tolerance {
+  if is_time {
+    Tolerance { ..tolerance, time: allowance }
+  } else {
+    Tolerance { ..tolerance, value: allowance }
+  }
+}
+
+test "a sample that's outside the band is in an excursion at least that deep" (seed: Int) {
+  var rng = random.new(seed)
+  tolerance = Tolerance { time: each(0.0, 0.03), value: each(0.0, 0.2) }
+  tube = Tube.new(random_curve(edit rng), tolerance)
+  recording = random_curve(edit rng)
+  excursions = tube.check(recording).excursions
+  for sample in recording.samples {
+    band = tube.band_at(sample.time) else panic("both curves have the same span")
+    distance = max(sample.value - band.high, band.low - sample.value)
+    if distance > 1e-12 {
+      expect excursions.any(each => {
+        each.start <= sample.time <= each.end and each.depth >= distance - 1e-12
+      })
+    }
+  }
+}
+
+test "halfway between two excursions, the recording is in the band" (seed: Int) {
+  var rng = random.new(seed)
+  tube = Tube.new(random_curve(edit rng), Tolerance { time: 0.03, value: 0.1 })
+  recording = random_curve(edit rng)
+  excursions = tube.check(recording).excursions
+  for i in 1..excursions.size {
+    if excursions[i].start - excursions[i - 1].end < 1e-6 { continue }
+    time = (excursions[i - 1].end + excursions[i].start) / 2
+    value = Tube.new(recording, Tolerance { time: 0, value: 0 }).band_at(time)?.high
+    expect value is some(actual)
+      and tube.band_at(time) is some(band)
+      and band.low <= actual <= band.high
+  }
+}
+
+test "the largest numbers don't overflow" {
+  tube = tube_of([(-1e300, 1e300), (1e300, -1e300)], time: 0, value: 1e300)
+  report = tube.check(curve_of([(-1e300, -1e300), (1e300, 1e300)]))
+  expect report.excursions.map(each => each.side) == [:below, :above]
+  expect report.excursions.all(each => each.depth.is_near(1e300, 1e286))
+}
