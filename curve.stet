@@ -16,7 +16,13 @@ pub type Curve { pub readonly samples: List<Sample> }
 
 spec fn is_valid(samples: [Sample]) -> Bool {
   (every sample in samples { is_in_range(sample.time) and is_in_range(sample.value) })
-    and (every i in 1..samples.size { samples[i - 1].time <= samples[i].time })
+    and is_in_time_order(samples)
+}
+
+pub spec fn is_in_time_order(samples: [Sample]) -> Bool {
+  every later in 0..samples.size {
+    every earlier in 0..later { samples[earlier].time <= samples[later].time }
+  }
 }
 
 pub type CurveError = out_of_range(Int) | out_of_order(Int) | different_lengths

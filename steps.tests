@@ -1,0 +1,89 @@
+fn response_of(points: [(F64, F64)], step: Step) -> Response? {
+  measure(Curve.new(points.map(((time, value)) => Sample { time, value })), step)
+}
+
+const up = Step { start: 10, end: 50, from: 0, to: 100 }
+
+test "a ringing step is measured between its samples, going up or down" {
+  (base, sign) = each((0.0, 1.0), (0.0, -1.0), (500.0, -1.0), (-500.0, 1.0))
+  ringing: List<(F64, F64)> = [(0, 0), (10, 0), (22, 120), (30, 92), (34, 100), (60, 100)]
+  step = Step { ..up, from: base, to: base + sign * 100 }
+  expect response_of(ringing.map(((time, value)) => (time, base + sign * value)), step)
+    == Response {
+      rise_time: 8,
+      peak: Sample { time: 22, value: base + sign * 120 },
+      overshoot: 0.2,
+      settling_time: 23,
+    }
+}
+
+test "a signal that falls short has no rise time, no overshoot and no settling time" {
+  expect response_of([(10, 0), (20, 80), (50, 80)], up) == Response {
+    rise_time: none,
+    peak: Sample { time: 20, value: 80 },
+    overshoot: 0,
+    settling_time: none,
+  }
+}
+
+test "a late blip restarts the settling, and one at the end prevents it" {
+  blip: List<(F64, F64)> = [(10, 0), (20, 100), (38, 100), (40, 104), (42, 100), (50, 100)]
+  expect response_of(blip, up)?.settling_time == 31
+  expect response_of(blip, Step { ..up, end: 40.5 })?.settling_time is none
+}
+
+test "a square wave's step takes no time, and the next step isn't counted" {
+  square: List<(F64, F64)> = [(0, 0), (10, 0), (10, 100), (50, 100), (50, 200), (60, 200)]
+  expect response_of(square, up) == Response {
+    rise_time: 0,
+    peak: Sample { time: 10, value: 100 },
+    overshoot: 0,
+    settling_time: 0,
+  }
+}
+
+test "a step that lies between two samples is cut from their line" {
+  expect response_of([(0, -40), (80, 280)], up) == Response {
+    rise_time: 20,
+    peak: Sample { time: 50, value: 160 },
+    overshoot: 0.6,
+    settling_time: none,
+  }
+}
+
+test "a rise that was under way before the start isn't reported as a short one" {
+  expect response_of([(0, 0), (20, 100), (50, 100)], up)?.rise_time is none
+  expect response_of([(0, 100), (50, 100)], up)?.settling_time == 0
+}
+
+test "the levels and the band can be chosen" {
+  step = Step { ..up, rise_from: 0, rise_to: 1, settling_band: 0.25 }
+  response = response_of([(10, 0), (30, 100), (50, 100)], step)
+  expect response?.rise_time == 20 and response?.settling_time == 15
+}
+
+test "a step that's only partly recorded isn't measured" {
+  expect response_of([(11, 0), (20, 100), (50, 100)], up) is none
+  expect response_of([(10, 0), (20, 100), (49, 100)], up) is none
+  expect response_of([], up) is none
+}
+
+test "a first-order lag gives the textbook's numbers" {
+  lag = List.filled_by(1001, i => (F64(i) / 100, 1 - (F64(-i) / 100).exp()))
+  response = response_of(lag, Step { start: 0, end: 10, from: 0, to: 1 })
+  expect response?.rise_time is some(time) and time.is_near(F64(9).ln(), 1e-4)
+  expect response?.settling_time is some(time) and time.is_near(F64(50).ln(), 1e-4)
+  expect response?.overshoot == 0
+}
+
+test "a second-order system overshoots by the textbook's amount" {
+  // Its damping ratio is 0.6, and its natural frequency is 1.
+  points = List.filled_by(2001, i => {
+    time = F64(i) / 100
+    (time, 1 - (-0.6 * time).exp() * ((0.8 * time).cos() + 0.75 * (0.8 * time).sin()))
+  })
+
+  response = response_of(points, Step { start: 0, end: 20, from: 0, to: 1 })
+  expect response?.overshoot is some(share) and share.is_near(0.09478, 1e-5)
+  expect response?.peak.time == 3.93
+}
