@@ -5,6 +5,7 @@ pub module
 import ./ceiling { Ceiling }
 import ./curve
 import ./excursions { are_in_order, find_excursions }
+import ./steps { measure }
 
 pub type Sample = curve.Sample
 pub type Span = curve.Span
@@ -13,30 +14,56 @@ pub type CurveError = curve.CurveError
 pub type Tolerance = ceiling.Tolerance
 pub type Side = excursions.Side
 pub type Excursion = excursions.Excursion
+pub type Step = steps.Step
+pub type Response = steps.Response
 
 // Every point that's within the tolerance of some point of the reference, in both time and value,
 // from the reference's first sample to its last.
-pub type Tube { pub readonly span: Span, upper: Ceiling, mirrored_lower: Ceiling }
+pub type Tube {
+  pub readonly span: Span,
+  upper: Ceiling,
+  mirrored_lower: Ceiling,
+  marks: List<Mark>,
+}
 
-pub type TubeError = empty_reference | invalid_tolerance
+data Mark { step: Step, reference: Response }
+
+pub type TubeError =
+  | empty_reference
+  | invalid_tolerance
+  | invalid_step(Int)
+  | step_outside_reference(Int)
 
 pub TubeError is Shown {
   fn text(self) -> Text {
     match self {
       :empty_reference => "the reference has no samples"
       :invalid_tolerance => "each allowance has to be a number from 0 to 1e300"
+      :invalid_step(index) => "the step at index {index} needs start < end, two different levels, "
+        + "0 <= rise_from < rise_to <= 1 and 0 <= settling_band < 1"
+      :step_outside_reference(index) => "the reference doesn't cover the step at index {index}"
     }
   }
 }
 
 // An empty reference is refused, since every recording would pass against it.
-pub fn Tube.new(reference: Curve, tolerance: Tolerance) -> Tube fails TubeError {
+pub fn Tube.new(reference: Curve, tolerance: Tolerance, marked: [Step] = []) -> Tube
+    fails TubeError {
   span = reference.span() else fail :empty_reference
   if not tolerance.is_valid() { fail :invalid_tolerance }
+
+  var marks = List<Mark>()
+  for index, step in marked {
+    if not step.is_valid() { fail :invalid_step(index) }
+    response = measure(reference, step) else fail :step_outside_reference(index)
+    marks.push(Mark { step, reference: response })
+  }
+
   Tube {
     span,
     upper: Ceiling(reference, tolerance),
     mirrored_lower: Ceiling(reference.mirrored(), tolerance),
+    marks,
   }
 }
 
@@ -52,8 +79,13 @@ pub fn Tube.band_at(self, time: F64) -> Band? {
 pub data Report {
   excursions: List<Excursion>,  // In time order. One may end just as the next starts.
   missing: List<Span>,          // The parts of the tube's span that the recording doesn't cover.
+  steps: List<StepReport>,      // In the order they were marked.
 }
 
+// `recording` is none if any of the step's time is missing.
+pub data StepReport { step: Step, reference: Response, recording: Response? }
+
+// The steps are only measured, and don't count here.
 pub fn Report.passes(self) -> Bool { @excursions.is_empty() and @missing.is_empty() }
 
 // Any part of the recording that's before or after the tube's span isn't judged.
@@ -75,7 +107,20 @@ pub fn Tube.check(self, recording: Curve) -> Report {
     result.missing.is_empty()
   }
 
-  Report { excursions: @excursions_of(recording), missing: recording.missing_from(@span) }
+  claim every each in result.steps {
+    (each.recording is not none)
+      == (recording.covers(each.step.start) and recording.covers(each.step.end))
+  }
+
+  Report {
+    excursions: @excursions_of(recording),
+    missing: recording.missing_from(@span),
+    steps: @marks.map(mark => StepReport {
+      step: mark.step,
+      reference: mark.reference,
+      recording: measure(recording, mark.step),
+    }),
+  }
 }
 
 fn Tube.excursions_of(self, recording: Curve) -> List<Excursion> {
