@@ -1,0 +1,58 @@
+// Checks curves of a million samples, in the shapes that cost the most, and prints each time.
+
+import curvetube { Curve, Report, Sample, Step, Tolerance, Tube }
+import random
+
+const size = 1_000_000
+
+fn curve_of(offset: F64, value_at: fn(F64) -> F64, count: Size = size) -> Curve {
+  Curve.new(List.filled_by(count, i => {
+    time = if i == 0 { 0 } else { min(F64(i) + offset, F64(count - 1)) }
+    Sample { time, value: value_at(time) }
+  }))
+}
+
+fn wave(time: F64) -> F64 { (time / 100).sin() }
+
+fn timed(title: Str, reference: Curve, recording: Curve, tolerance: Tolerance) -> Report {
+  steps = List.filled_by(reference.samples.size / 1000 - 1, i => Step {
+    start: F64(i * 1000),
+    end: F64(i * 1000 + 1000),
+    from: 0,
+    to: 1,
+  })
+
+  started = Clock.monotonic()
+  report = Tube.new(reference, tolerance, steps).check(recording)
+  Console.print("{title}: {report.excursions.size} excursions in {Clock.monotonic() - started}")
+  report
+}
+
+fn insist(holds: Bool) {
+  if not holds { panic("that result is wrong") }
+}
+
+fn main() {
+  reference = curve_of(0, wave)
+  late = curve_of(0.3, time => wave(max(0, time - 2)))
+  usual = Tolerance { time: 2.5, value: 0.01 }
+  strict = Tolerance { time: 0, value: 0 }
+  insist(timed("late", reference, late, usual).passes())
+  insist(timed("wide", reference, late, Tolerance { time: 200_000.5, value: 0.01 }).passes())
+  insist(timed("itself", reference, reference, strict).passes())
+
+  raised = curve_of(0.3, time => wave(time) + 1)
+  insist(timed("always outside", reference, raised, usual).excursions.size == 1)
+
+  var rng = random.new(1)
+  noise = curve_of(0, _ => rng.normal())
+  other_noise = curve_of(0.3, _ => rng.normal())
+  insist(
+    timed("noise", noise, other_noise, Tolerance { time: 0.1, value: 0.01 }).excursions.size
+      > size / 2
+  )
+
+  // Every comparison is a tie that needs exact arithmetic, which is slow, so these are shorter.
+  ramp = curve_of(0, time => time, size / 10)
+  insist(timed("ties", ramp, curve_of(0.5, time => time, size / 10), strict).passes())
+}
