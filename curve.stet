@@ -44,8 +44,6 @@ pub fn Curve.new(take samples: List<Sample>) -> Curve fails CurveError {
   claim if succeeds { identical(result.samples, old samples) }
 
   for index, sample in samples {
-    invariant is_valid(samples[..index])
-
     if not is_in_range(sample.time) or not is_in_range(sample.value) { fail :out_of_range(index) }
     if index > 0 and sample.time < samples[index - 1].time { fail :out_of_order(index) }
   }

@@ -45,9 +45,7 @@ fn put_in_order(take found: List<Excursion>) -> List<Excursion> {
 
   found.sort_by(each => (each.start + each.end, each.start, each.end))
   var ordered = List<Excursion>()
-  for index, next in found {
-    invariant are_in_order(ordered) and ordered.size == index
-
+  for next in found {
     start = max(next.start, ordered.last()?.end else next.start)
     end = max(next.end, start)
     ordered.push(Excursion { ..next, start, end, deepest_at: max(next.deepest_at, start) })

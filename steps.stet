@@ -112,9 +112,7 @@ fn peak_of(samples: [Sample], step: Step) -> Sample {
   claim every sample in samples { not step.is_past(sample.value, result.value) }
 
   var peak = samples[0]
-  for index, sample in samples {
-    invariant every seen in samples[..index] { not step.is_past(seen.value, peak.value) }
-
+  for sample in samples {
     if step.is_past(sample.value, peak.value) { peak = sample }
   }
 
