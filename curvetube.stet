@@ -24,9 +24,9 @@ pub type Tube {
   upper: Ceiling,
   mirrored_lower: Ceiling,
   marks: List<Mark>,
-}
+} where span.start <= span.end
 
-data Mark { step: Step, reference: Response }
+data Mark { step: Step, reference: Response } where step.is_valid()
 
 pub type TubeError =
   | empty_reference
@@ -49,6 +49,15 @@ pub TubeError is Shown {
 // An empty reference is refused, since every recording would pass against it.
 pub fn Tube.new(reference: Curve, tolerance: Tolerance, marked: [Step] = []) -> Tube
     fails TubeError {
+  claim if succeeds {
+    every time: F64 { result.span.has(time) == reference.covers(time) }
+  }
+
+  claim succeeds
+    == (reference.samples.size > 0 and tolerance.is_valid() and every step in marked {
+      step.is_valid() and reference.covers(step.start) and reference.covers(step.end)
+    })
+
   span = reference.span() else fail :empty_reference
   if not tolerance.is_valid() { fail :invalid_tolerance }
 
