@@ -31,7 +31,6 @@ pub fn Line.gap_over(self, other: Line, time: F64) -> F64 {
   gap = offset + (@climb_at(time) - other.climb_at(time))
   terms = offset.abs() + @rise().abs() + other.rise().abs()
   if gap.abs() > terms * least_trusted_share + F64.smallest_normal() { return gap }
-  if self == other { return 0 }
 
   @scaled_gap_over(other, time).divide_to_float(@exact_duration().mul(other.exact_duration()))
 }
