@@ -1,4 +1,4 @@
-import curvetube { Curve, Sample, Span }
+import curvetube { Curve, CurveError, Sample, Span }
 import ./helpers { curve_of }
 
 test "columns are paired up" {
@@ -34,4 +34,9 @@ test "time before the first sample and after the last is missing" {
   expect missing([0, 5]) == [(10, 20)]
   expect missing([25, 30]) == [(10, 20)]
   expect missing([]) == [(10, 20)]
+}
+
+test "an error says which sample is wrong" {
+  expect "{CurveError.out_of_order(7)}" == "the sample at index 7 is earlier than the one before it"
+  expect "{CurveError.out_of_range(0)}" == "the sample at index 0 is NaN, infinite or beyond ±1e300"
 }

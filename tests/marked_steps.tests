@@ -1,4 +1,4 @@
-import curvetube { Step, Tolerance, Tube }
+import curvetube { Step, Tolerance, Tube, TubeError }
 import ./helpers { curve_of }
 
 const up = Step { start: 0, end: 20, from: 0, to: 100 }
@@ -45,4 +45,10 @@ test "a step that makes no sense is refused" {
 test "a step has to be within the reference" {
   outside = each(Step { ..up, start: -1 }, Step { ..down, end: F64.infinity() })
   expect tube_with([outside]) fails :step_outside_reference(0)
+}
+
+test "an error says which step is wrong" {
+  expect "{TubeError.invalid_step(2)}".starts_with("the step at index 2 needs start < end")
+  expect "{TubeError.step_outside_reference(1)}"
+    == "the reference doesn't cover the step at index 1"
 }
