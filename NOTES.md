@@ -11,3 +11,13 @@
 4. Excursions come in time order, and never overlap.
 5. Time that I didn't record is reported as missing. It never passes, and no step is measured across it.
 6. A step's overshoot and settling time never make my signal look better than it was.
+
+## Other rules
+- A recording that touches the tube's edge from outside has two excursions, one ending as the next starts.
+- A recording that jumps out and back at one time has an excursion whose start and end are the same. If one instant has several, those above the tube are listed first.
+- Where the reference jumps, the tube takes in every value on the way.
+- An empty recording is all missing. An empty curve can't be a reference, since anything would pass against it.
+- A missing span includes its ends, though the recording may have a sample at one.
+- A jump at a step's start belongs to that step, and one at its end doesn't.
+- Steps may overlap, and are reported in the order they were marked.
+- A signal that's in the settling band for the whole step has a settling time of 0.
