@@ -15,6 +15,7 @@
 ## Other rules
 - A recording that touches the tube's edge from outside has two excursions, one ending as the next starts.
 - A recording that jumps out and back at one time has an excursion whose start and end are the same. If one instant has several, those above the tube are listed first.
+- If an excursion is equally deep at several times, `deepest_at` is the first, unless rounding favors another.
 - Where the reference jumps, the tube takes in every value on the way.
 - An empty recording is all missing. An empty curve can't be a reference, since anything would pass against it.
 - A missing span includes its ends, though the recording may have a sample at one.

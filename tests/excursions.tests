@@ -34,6 +34,12 @@ test "touching the tube from outside ends one excursion and starts another" {
   expect report.excursions.map(each => (each.start, each.end)) == [(0, 5), (5, 10)]
 }
 
+test "an excursion that's equally deep twice gives the first time" {
+  humps = curve_of([(0, 0), (2, 4), (4, 2), (6, 4), (10, 0)])
+  expect tube_of(flat, time: 0, value: 1).check(humps).excursions
+    == [Excursion { side: :above, start: 0.5, end: 9, depth: 3, deepest_at: 2 }]
+}
+
 test "a jump out and back is an excursion of one instant" {
   spike = curve_of([(0, 0), (5, 0), (5, 4), (5, 0), (10, 0)])
   expect tube_of(flat, time: 1, value: 1).check(spike).excursions

@@ -8,7 +8,33 @@ import ./helpers { curve_of, tube_of }
 
 data Point { time: Int, value: Int }
 data Case { reference: List<Point>, actual: List<Point>, time: Int, value: Int }
-data Stray { start: Fraction, end: Fraction, depth: Fraction }
+
+// An instant, or a stretch in which nothing bends or crosses, and the signal's height over the tube
+// at each end.
+data Probe { start: Fraction, end: Fraction, first: Fraction, last: Fraction }
+
+// A run of probes that are too high.
+data Stray { probes: List<Probe> }
+
+fn Probe.depth(self) -> Fraction { @first.max(@last) }
+fn Stray.start(self) -> Fraction { @probes[0].start }
+fn Stray.end(self) -> Fraction { @probes[@probes.size - 1].end }
+
+fn Stray.depth(self) -> Fraction {
+  var depth = Fraction(0)
+  for probe in @probes { depth = depth.max(probe.depth()) }
+  depth
+}
+
+// A stray can be at its deepest more than once, or all along a probe.
+fn Stray.is_deepest_near(self, time: F64, margin: F64) -> Bool {
+  depth = @depth()
+  @probes.any(probe => {
+    from = if probe.first == depth { probe.start } else { probe.end }
+    to = if probe.last == depth { probe.end } else { probe.start }
+    probe.depth() == depth and from.float() - margin <= time <= to.float() + margin
+  })
+}
 
 // Returns every sample's value at a time, or else the value between two samples, if there is one.
 fn values_at(points: [Point], time: Fraction) -> List<Fraction> {
@@ -79,28 +105,28 @@ fn Case.height_at(self, time: Fraction) -> Fraction {
 
 // Probes each critical time and each stretch between two, and joins the runs that are too high.
 fn Case.strays_above(self) -> List<Stray> {
-  var probes = List<Stray>()
+  var probes = List<Probe>()
   times = @critical_times()
   for i, start in times {
     for value in values_at(@actual, start) {
-      probes.push(Stray { start, end: start, depth: value.sub(@highest_allowed(start)) })
+      height = value.sub(@highest_allowed(start))
+      probes.push(Probe { start, end: start, first: height, last: height })
     }
 
     // The heights at a stretch's ends are extrapolated from inside, since either curve may jump.
     end = times.get(i + 1) else continue
     near = @height_at(start.times(2).add(end).times(1, 3))
     far = @height_at(end.times(2).add(start).times(1, 3))
-    probes.push(Stray { start, end, depth: near.times(2).sub(far).max(far.times(2).sub(near)) })
+    first = near.times(2).sub(far)
+    probes.push(Probe { start, end, first, last: far.times(2).sub(near) })
   }
 
-  var strays = List<Stray>()
-  for i, probe in probes {
-    if probe.depth.top <= 0 { continue }
-    if i > 0 and probes[i - 1].depth.top > 0 and strays.pop() is some(last) {
-      strays.push(Stray { start: last.start, end: probe.end, depth: last.depth.max(probe.depth) })
-    } else {
-      strays.push(probe)
-    }
+  var strays = List<Stray>(), was_high = false
+  for probe in probes {
+    is_high = Fraction(0).is_below(probe.depth())
+    if is_high and not was_high { strays.push(Stray { probes: [] }) }
+    if is_high { strays[strays.size - 1].probes.push(probe) }
+    was_high = is_high
   }
 
   strays
@@ -153,9 +179,10 @@ test "excursions agree with the model, in any units" (seed: Int) {
       found = report.excursions.filter(each => each.side == side)
       expect found.size == expected.size
       for i, excursion in found {
-        expect (excursion.start / second).is_near(expected[i].start.float(), 1e-12)
-        expect (excursion.end / second).is_near(expected[i].end.float(), 1e-12)
-        expect (excursion.depth / volt).is_near(expected[i].depth.float(), 1e-12)
+        expect (excursion.start / second).is_near(expected[i].start().float(), 1e-12)
+        expect (excursion.end / second).is_near(expected[i].end().float(), 1e-12)
+        expect (excursion.depth / volt).is_near(expected[i].depth().float(), 1e-12)
+        expect expected[i].is_deepest_near(excursion.deepest_at / second, 1e-12)
       }
     }
   }
