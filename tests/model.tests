@@ -1,5 +1,6 @@
 // Compares the package with a slow model, which works in exact fractions and shares none of its
-// code. The curves are on a small grid, so that ties, jumps and exact touches are common.
+// code. The curves are on a small grid, so that ties, jumps and exact touches are common, or are
+// nudged off one, so that near misses are.
 
 import curvetube { Side }
 import random
@@ -26,13 +27,19 @@ fn Stray.depth(self) -> Fraction {
   depth
 }
 
+// How far a reported time or depth may be from the true one.
+data Margin { time: F64, depth: F64 }
+
 // A stray can be at its deepest more than once, or all along a probe.
-fn Stray.is_deepest_near(self, time: F64, margin: F64) -> Bool {
-  depth = @depth()
+fn Stray.is_deepest_near(self, time: F64, margin: Margin) -> Bool {
+  enough = @depth().float() - margin.depth
   @probes.any(probe => {
-    from = if probe.first == depth { probe.start } else { probe.end }
-    to = if probe.last == depth { probe.end } else { probe.start }
-    probe.depth() == depth and from.float() - margin <= time <= to.float() + margin
+    (start, end) = (probe.start.float(), probe.end.float())
+    (first, last) = (probe.first.float(), probe.last.float())
+    drop = if first == last { 0 } else { (end - start) * (enough - first) / (last - first) }
+    from = if first >= enough { start } else { start + drop }
+    to = if last >= enough { end } else { start + drop }
+    max(first, last) >= enough and from - margin.time <= time <= to + margin.time
   })
 }
 
@@ -51,52 +58,68 @@ fn values_at(points: [Point], time: Fraction) -> List<Fraction> {
   values
 }
 
-// The highest that the reference gets within the time allowance, plus the value allowance.
-fn Case.highest_allowed(self, time: Fraction) -> Fraction {
+// Returns the reference's values at both ends of the time allowance, and its highest sample in
+// between, each plus the value allowance.
+fn Case.allowed_values(self, time: Fraction) -> List<Fraction> {
   from = time.sub(Fraction(@time))
   to = time.add(Fraction(@time))
   var values = values_at(@reference, from) + values_at(@reference, to)
-  for point in @reference {
-    if from.is_below(Fraction(point.time)) and Fraction(point.time).is_below(to) {
-      values.push(Fraction(point.value))
-    }
-  }
+  between = @reference.filter(point => {
+    from.is_below(Fraction(point.time)) and Fraction(point.time).is_below(to)
+  })
 
-  var highest = values[0]
-  for value in values { highest = highest.max(value) }
-  highest.add(Fraction(@value))
+  if between.max_by(point => point.value) is some(point) { values.push(Fraction(point.value)) }
+  values.map(value => value.add(Fraction(@value)))
 }
 
-// Returns a, b and c of a * time + b * value = c, for the line through each two neighbors.
-fn lines_through(points: [Point], later: Int, higher: Int) -> List<(Int, Int, Int)> {
-  List.filled_by(points.size - 1, i => {
-    a = points[i].value - points[i + 1].value
-    b = points[i + 1].time - points[i].time
-    (a, b, a * (points[i].time + later) + b * (points[i].value + higher))
-  })
+fn Case.highest_allowed(self, time: Fraction) -> Fraction {
+  values = @allowed_values(time)
+  var highest = values[0]
+  for value in values { highest = highest.max(value) }
+  highest
+}
+
+// Between two of these times, neither the signal nor any corner of the tube bends or jumps.
+fn Case.corner_times(self) -> List<Int> {
+  start = max(@reference[0].time, @actual[0].time)
+  end = min(@reference[@reference.size - 1].time, @actual[@actual.size - 1].time)
+  var times = @actual.map(point => point.time)
+    + @reference.flat_map(point => [point.time - @time, point.time, point.time + @time])
+
+  times.retain(time => start <= time <= end)
+  times.sort()
+  times.dedup()
+  times
+}
+
+// Returns the signal's value, and each that could be the highest allowed.
+fn Case.rivals_at(self, time: Fraction) -> List<Fraction> {
+  values_at(@actual, time) + @allowed_values(time)
 }
 
 // Between two of these times, nothing bends and nothing crosses.
 fn Case.critical_times(self) -> List<Fraction> {
-  start = max(@reference[0].time, @actual[0].time)
-  end = min(@reference[@reference.size - 1].time, @actual[@actual.size - 1].time)
-  var times = List<Fraction>()
-  for time in start..=end { times.push(Fraction(time)) }
-
-  lines = lines_through(@actual, 0, 0)
-    + lines_through(@reference, -@time, @value)
-    + lines_through(@reference, @time, @value)
-    + @reference.map(point => (0, 1, point.value + @value))
-
-  for i, (a, b, c) in lines {
-    for (d, e, f) in lines[..i] {
-      if a * e == b * d { continue }
-      time = Fraction(c * e - b * f, a * e - b * d)
-      if F64(start) < time.float() < F64(end) { times.push_unique(time) }
+  corners = @corner_times()
+  var times = corners.map(time => Fraction(time))
+  for i in 1..corners.size {
+    // Each rival is a straight line here, so two readings of it show where it meets another.
+    third = Fraction(corners[i] - corners[i - 1], 3)
+    early = times[i - 1].add(third)
+    first = @rivals_at(early)
+    second = @rivals_at(early.add(third))
+    for a in 0..first.size {
+      for b in 0..a {
+        gap = first[a].sub(first[b])
+        closing = gap.sub(second[a].sub(second[b]))
+        if closing.sign() == 0 { continue }
+        time = early.add(third.mul(gap).div(closing))
+        if times[i - 1].is_below(time) and time.is_below(times[i]) { times.push_unique(time) }
+      }
     }
   }
 
-  times.sorted_by(time => time.float())
+  times.sort_with((a, b) => a.is_below(b))
+  times
 }
 
 fn Case.height_at(self, time: Fraction) -> Fraction {
@@ -123,7 +146,7 @@ fn Case.strays_above(self) -> List<Stray> {
 
   var strays = List<Stray>(), was_high = false
   for probe in probes {
-    is_high = Fraction(0).is_below(probe.depth())
+    is_high = probe.depth().sign() > 0
     if is_high and not was_high { strays.push(Stray { probes: [] }) }
     if is_high { strays[strays.size - 1].probes.push(probe) }
     was_high = is_high
@@ -164,27 +187,86 @@ fn scaled(points: [Point], second: F64, volt: F64) -> List<(F64, F64)> {
   points.map(point => (F64(point.time) * second, F64(point.value) * volt))
 }
 
+fn expect_agreement(case: Case, second: F64, volt: F64, margin: Margin) {
+  reference = scaled(case.reference, second, volt)
+  tube = tube_of(reference, time: F64(case.time) * second, value: F64(case.value) * volt)
+  report = tube.check(curve_of(scaled(case.actual, second, volt)))
+
+  for side in Side.all {
+    expected = case.seen_from(side).strays_above()
+    found = report.excursions.filter(each => each.side == side)
+    expect found.size == expected.size
+    for i, excursion in found {
+      expect (excursion.start / second).is_near(expected[i].start().float(), margin.time)
+      expect (excursion.end / second).is_near(expected[i].end().float(), margin.time)
+      expect (excursion.depth / volt).is_near(expected[i].depth().float(), margin.depth)
+      expect expected[i].is_deepest_near(excursion.deepest_at / second, margin)
+    }
+  }
+}
+
 test "excursions agree with the model, in any units" (seed: Int) {
   var rng = random.new(seed)
   for _ in 0..20 {
     case = random_case(edit rng)
     second = units()[rng.below(4)]
     volt = units()[rng.below(4)]
-    reference = scaled(case.reference, second, volt)
-    tube = tube_of(reference, time: F64(case.time) * second, value: F64(case.value) * volt)
-    report = tube.check(curve_of(scaled(case.actual, second, volt)))
+    expect_agreement(case, second, volt, Margin { time: 1e-12, depth: 1e-12 })
+  }
+}
 
-    for side in Side.all {
-      expected = case.seen_from(side).strays_above()
-      found = report.excursions.filter(each => each.side == side)
-      expect found.size == expected.size
-      for i, excursion in found {
-        expect (excursion.start / second).is_near(expected[i].start().float(), 1e-12)
-        expect (excursion.end / second).is_near(expected[i].end().float(), 1e-12)
-        expect (excursion.depth / volt).is_near(expected[i].depth().float(), 1e-12)
-        expect expected[i].is_deepest_near(excursion.deepest_at / second, 1e-12)
-      }
+// A cell of the small grid is this many of the fine one, which takes nearly every digit of an F64.
+const cell = 1 << 46
+
+// Returns a number of cells, moved by nothing, by a rounding, or by anything up to a cell.
+fn nudged(edit rng: random.Rng, cells: Int) -> Int {
+  reach = [0, 1, 1 << rng.below(46)][rng.below(3)]
+  cells * cell + rng.between(-reach, reach)
+}
+
+fn nudged_points(edit rng: random.Rng, points: [Point]) -> List<Point> {
+  points
+    .map(point => Point {
+      time: nudged(edit rng, point.time),
+      value: nudged(edit rng, point.value),
+    })
+    .sorted_by(point => point.time)
+}
+
+// The tube is often a few roundings thick, so that excursions on its two sides nearly meet. The
+// recording often follows one of its edges, so that lines cross at the faintest of angles.
+fn nudged_case(edit rng: random.Rng) -> Case {
+  var case = random_case(edit rng)
+  if rng.chance(0.5) { case = Case { ..case, time: 0, value: 0 } }
+  if rng.chance(0.5) {
+    later = case.time * rng.between(-1, 1)
+    case.actual = case.reference.map(point => Point {
+      time: point.time + later,
+      value: point.value + case.value,
+    })
+  }
+
+  Case {
+    reference: nudged_points(edit rng, case.reference),
+    actual: nudged_points(edit rng, case.actual),
+    time: nudged(edit rng, case.time).abs(),
+    value: nudged(edit rng, case.value).abs(),
+  }
+}
+
+// This also limits how far an excursion is trimmed, since it's compared after that.
+test "near misses are judged exactly, and their times and depths are only rounded" (seed: Int) {
+  var rng = random.new(seed)
+  for _ in 0..5 {
+    case = nudged_case(edit rng)
+    var longest = 0
+    for i in 1..case.actual.size {
+      longest = max(longest, case.actual[i].time - case.actual[i - 1].time)
     }
+
+    scales: List<F64> = [1, F64(1).ldexp(-900), F64(1).ldexp(900)]
+    margin = Margin { time: 1 + 1e-6 * F64(longest), depth: 1e-14 * F64(cell) }
+    expect_agreement(case, scales[rng.below(3)], scales[rng.below(3)], margin)
   }
 }
 
