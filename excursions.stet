@@ -36,22 +36,114 @@ pub spec fn are_in_order(excursions: [Excursion]) -> Bool {
   }
 }
 
+pub spec fn Excursion.has(self, time: F64) -> Bool { @start <= time <= @end }
+
 // Where a recording goes straight through a thin tube, rounding can put its exit on one side before
-// its entry from the other. So this sorts by the middles, which rounding can't move far, and then
-// starts each excursion no earlier than the last one ended.
+// its entry from the other. So this sorts by the middles, which rounding can't move far.
 fn put_in_order(take found: List<Excursion>) -> List<Excursion> {
   claim are_in_order(result)
   claim result.size == (old found).size
+  claim every each in old found {
+    any kept in result { kept.side == each.side and kept.depth == each.depth }
+  }
+
+  claim every each in old found {
+    every time: F64 {
+      if each.has(time) {
+        any kept in result { kept.has(time) }
+      }
+    }
+  }
 
   found.sort_by(each => (each.start + each.end, each.start, each.end))
+  without_overlaps(found)
+}
+
+// Time that two excursions share goes to the first, and so does any that the second has before it.
+fn without_overlaps(found: [Excursion]) -> List<Excursion> {
+  claim are_in_order(result)
+  claim result.size == found.size
+  claim every i, each in found {
+    result[i].side == each.side and result[i].depth == each.depth
+  }
+
+  // No time is lost.
+  claim every each in found {
+    every time: F64 {
+      if each.has(time) {
+        any kept in result { kept.has(time) }
+      }
+    }
+  }
+
+  // An excursion that overlaps no other is left alone.
+  claim every i, each in found {
+    if is_in_place(found, i) { result[i].has_times_of(each) }
+  }
+
+  starts = earliest_starts(found)
   var ordered = List<Excursion>()
-  for next in found {
-    start = max(next.start, ordered.last()?.end else next.start)
+  for i, next in found {
+    invariant ordered.size == i and are_in_order(ordered)
+    invariant every j in 0..i { found[j].end <= ordered[j].end <= ordered[i - 1].end }
+    invariant if i > 0 {
+      any j in 0..i { ordered[i - 1].end == found[j].end }
+    }
+
+    invariant every time: F64 {
+      if i > 0 and starts[i - 1] <= time <= ordered[i - 1].end {
+        any kept in ordered { kept.has(time) }
+      }
+    }
+
+    invariant every j in 0..i {
+      every time: F64 {
+        if found[j].has(time) {
+          any kept in ordered { kept.has(time) }
+        }
+      }
+    }
+
+    invariant every j in 0..i {
+      if is_in_place(found, j) { ordered[j].has_times_of(found[j]) }
+    }
+
+    start = max(starts[i], ordered.last()?.end else starts[i])
+    prove if is_in_place(found, i) { starts[i] == next.start and start == next.start }
     end = max(next.end, start)
     ordered.push(Excursion { ..next, start, end, deepest_at: max(next.deepest_at, start) })
   }
 
   ordered
+}
+
+spec fn Excursion.has_times_of(self, other: Excursion) -> Bool {
+  @start == other.start and @end == other.end and @deepest_at == other.deepest_at
+}
+
+spec fn is_in_place(excursions: [Excursion], at: Int) -> Bool {
+  every i, other in excursions {
+    (if i < at < excursions.size { other.end <= excursions[at].start })
+      and (if 0 <= at < i { excursions[at].end <= other.start })
+  }
+}
+
+// Returns, for each excursion, the earliest time at which it or a later one starts.
+fn earliest_starts(found: [Excursion]) -> List<F64> {
+  claim result.size == found.size
+  claim every later in 0..found.size {
+    every i in 0..=later {
+      result[i] <= found[later].start and result[i] <= result[later]
+    }
+  }
+
+  claim every i, start in result {
+    any later in i..found.size { start == found[later].start }
+  }
+
+  var starts = found.map(each => each.start)
+  for i in reverse 1..starts.size { starts[i - 1] = min(starts[i - 1], starts[i]) }
+  starts
 }
 
 // Visits each instant at which the curve or the ceiling bends, and each stretch between two of
