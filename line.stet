@@ -21,6 +21,11 @@ pub fn Line.value_at(self, time: F64) -> F64 {
   @unrounded_value_at(time) else interpolate(@start.value, @end.value, @share_at(time))
 }
 
+// This is slower than `value_at`, but rounds only once, so a value that an F64 can hold is exact.
+pub fn Line.nearest_value_at(self, time: F64) -> F64 {
+  @unrounded_value_at(time) else @scaled_value_at(time).divide_to_float(@exact_duration())
+}
+
 // Returns how far this line is above the other. It's zero only if they really meet.
 pub fn Line.gap_over(self, other: Line, time: F64) -> F64 {
   if @unrounded_value_at(time) is some(mine) and other.unrounded_value_at(time) is some(theirs) {

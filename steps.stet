@@ -94,7 +94,8 @@ fn samples_during(curve: Curve, step: Step) -> List<Sample> {
 // Returns the curve's first point at a time, given the first sample that isn't before it.
 fn arrival(samples: [Sample], next: Int, time: F64) -> Sample {
   if samples[next].time == time { return samples[next] }
-  Sample { time, value: Line { start: samples[next - 1], end: samples[next] }.value_at(time) }
+  line = Line { start: samples[next - 1], end: samples[next] }
+  Sample { time, value: line.nearest_value_at(time) }
 }
 
 spec fn Step.is_in_band(self, value: F64) -> Bool {

@@ -56,6 +56,19 @@ test "a rise that was under way before the start isn't reported as a short one" 
   expect response_of([(0, 100), (50, 100)], up)?.settling_time == 0
 }
 
+test "a step that starts or ends between samples, exactly on a level, is on that level" {
+  on_ten_percent: List<(F64, F64)> = [(0, 0), (147, 147)]
+  expect response_of(on_ten_percent, Step { ..up, end: 147 })?.rise_time == 80
+  on_the_band: List<(F64, F64)> = [(0, 0), (139, 139)]
+  expect response_of(on_the_band, Step { ..up, end: 98 })?.settling_time == 88
+}
+
+test "a step that's as far at its end as at its start peaks at its start" {
+  dip: List<(F64, F64)> = [(0, 3), (5, 0), (10, 1)]
+  expect response_of(dip, Step { start: 4, end: 8, from: -4, to: -2 })?.peak
+    == Sample { time: 4, value: 0.6 }
+}
+
 test "the levels and the band can be chosen" {
   step = Step { ..up, rise_from: 0, rise_to: 1, settling_band: 0.25 }
   response = response_of([(10, 0), (30, 100), (50, 100)], step)

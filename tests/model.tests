@@ -5,9 +5,9 @@
 import curvetube { Side }
 import random
 import ./fraction { Fraction }
+import ./grid { Point, random_points, scaled, units, values_at }
 import ./helpers { curve_of, tube_of }
 
-data Point { time: Int, value: Int }
 data Case { reference: List<Point>, actual: List<Point>, time: Int, value: Int }
 
 // An instant, or a stretch in which nothing bends or crosses, and the signal's height over the tube
@@ -41,21 +41,6 @@ fn Stray.is_deepest_near(self, time: F64, margin: Margin) -> Bool {
     to = if last >= enough { end } else { start + drop }
     max(first, last) >= enough and from - margin.time <= time <= to + margin.time
   })
-}
-
-// Returns every sample's value at a time, or else the value between two samples, if there is one.
-fn values_at(points: [Point], time: Fraction) -> List<Fraction> {
-  var values = List<Fraction>()
-  for i, to in points {
-    if Fraction(to.time) == time { values.push(Fraction(to.value)) }
-    from = points.get(i - 1) else continue
-    if Fraction(from.time).is_below(time) and time.is_below(Fraction(to.time)) {
-      climb = time.sub(Fraction(from.time)).times(to.value - from.value, to.time - from.time)
-      values.push(climb.add(Fraction(from.value)))
-    }
-  }
-
-  values
 }
 
 // Returns the reference's values at both ends of the time allowance, and its highest sample in
@@ -164,27 +149,10 @@ fn Case.seen_from(self, side: Side) -> Case {
   }
 }
 
-fn random_points(edit rng: random.Rng) -> List<Point> {
-  var time = rng.below(3), points = List<Point>()
-  for _ in 0..=rng.below(8) {
-    points.push(Point { time, value: rng.below(9) - 4 })
-    time += rng.below(6)
-  }
-
-  points
-}
-
 fn random_case(edit rng: random.Rng) -> Case {
   reference = random_points(edit rng)
   actual = random_points(edit rng)
   Case { reference, actual, time: [0, 0, 1, 1, 2, 3, 7][rng.below(7)], value: rng.below(3) }
-}
-
-// Scaling by these is exact, but leaves products that an F64 has to round, or can't hold at all.
-fn units() -> List<F64> { [1, 1_000_000_007, F64(3).ldexp(-900), F64(3).ldexp(900)] }
-
-fn scaled(points: [Point], second: F64, volt: F64) -> List<(F64, F64)> {
-  points.map(point => (F64(point.time) * second, F64(point.value) * volt))
 }
 
 fn expect_agreement(case: Case, second: F64, volt: F64, margin: Margin) {

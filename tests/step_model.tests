@@ -1,0 +1,139 @@
+// Compares the measures of a step with a slow model, which works in exact fractions and shares none
+// of the package's code. Signals often jump, tie, or touch a level exactly.
+
+import curvetube { Response, Step, Tolerance, Tube }
+import random
+import ./fraction { Fraction }
+import ./grid { Point, random_points, scaled, units, values_at }
+import ./helpers { curve_of }
+
+// The shares are in eighths, so that an F64 holds each level exactly.
+data Mark { start: Int, end: Int, from: Int, to: Int, rise_from: Int, rise_to: Int, band: Int }
+
+// `progress` is 0 at the step's `from` and 1 at its `to`, whichever way it goes.
+data Reading { time: Fraction, progress: Fraction }
+
+// Reads the signal at each whole time, which takes in every sample. A jump at the end is left out.
+fn Mark.readings(self, points: [Point]) -> List<Reading> {
+  var readings = List<Reading>()
+  for time in @start..=@end {
+    values = values_at(points, Fraction(time))
+    for value in values.first_items(if time == @end { 1 } else { values.size }) {
+      progress = value.sub(Fraction(@from)).times(1, @to - @from)
+      readings.push(Reading { time: Fraction(time), progress })
+    }
+  }
+
+  readings
+}
+
+// Returns, in order, the times at which the signal comes to a level or leaves it.
+fn times_at(readings: [Reading], level: Fraction) -> List<Fraction> {
+  var times = List<Fraction>()
+  for i, reading in readings {
+    short = level.sub(reading.progress)
+    if short.sign() == 0 { times.push(reading.time) }
+    next = readings.get(i + 1) else continue
+    if short.sign() * level.sub(next.progress).sign() < 0 {
+      share = short.div(next.progress.sub(reading.progress))
+      times.push(reading.time.add(share.mul(next.time.sub(reading.time))))
+    }
+  }
+
+  times
+}
+
+fn Mark.rise_time(self, readings: [Reading]) -> Fraction? {
+  if Fraction(@rise_from, 8).is_below(readings[0].progress) { return none }
+  start = try times_at(readings, Fraction(@rise_from, 8)).first()
+  (try times_at(readings, Fraction(@rise_to, 8)).first()).sub(start)
+}
+
+// The signal has settled at the first time from which every reading is in the band.
+fn Mark.settling_time(self, readings: [Reading]) -> Fraction? {
+  (low, high) = (Fraction(8 - @band, 8), Fraction(8 + @band, 8))
+  settled = try List.filled_by(readings.size, i => readings[i..]).find_where(rest => {
+    rest.all(each => not each.progress.is_below(low) and not high.is_below(each.progress))
+  })
+
+  if settled == 0 { return Fraction(0) }
+  entry = readings[settled - 1..=settled]
+  edge = if entry[0].progress.is_below(low) { low } else { high }
+  times_at(entry, edge)[0].sub(Fraction(@start))
+}
+
+fn peak_of(readings: [Reading]) -> Reading {
+  readings.first_where(peak => readings.all(each => not peak.progress.is_below(each.progress)))
+    else panic("there's a reading at each end")
+}
+
+fn agrees(found: F64?, unit: F64, expected: Fraction?) -> Bool {
+  exact = expected else return found is none
+  found is some(number) and (number / unit).is_near(exact.float(), 1e-12)
+}
+
+fn Mark.expect_measured(self, response: Response, points: [Point], second: F64, volt: F64) {
+  readings = @readings(points)
+  peak = peak_of(readings)
+  expect agrees(response.rise_time, second, @rise_time(readings))
+  expect agrees(response.settling_time, second, @settling_time(readings))
+  expect agrees(response.peak.time, second, peak.time)
+  expect agrees(response.peak.value, volt, peak.progress.times(@to - @from).add(Fraction(@from)))
+  expect agrees(response.overshoot, 1, peak.progress.sub(Fraction(1)).max(Fraction(0)))
+  expect (response.overshoot > 0) == Fraction(1).is_below(peak.progress)
+}
+
+fn Mark.in_units(self, second: F64, volt: F64) -> Step {
+  Step {
+    start: F64(@start) * second,
+    end: F64(@end) * second,
+    from: F64(@from) * volt,
+    to: F64(@to) * volt,
+    rise_from: F64(@rise_from) / 8,
+    rise_to: F64(@rise_to) / 8,
+    settling_band: F64(@band) / 8,
+  }
+}
+
+fn random_mark(edit rng: random.Rng, first: Int, last: Int) -> Mark {
+  start = rng.between(first, last - 1)
+  from = rng.between(-4, 4)
+  rise_from = rng.below(8)
+  Mark {
+    start,
+    end: rng.between(start + 1, last),
+    from,
+    to: (from + rng.between(5, 12)) % 9 - 4,
+    rise_from,
+    rise_to: rng.between(rise_from + 1, 8),
+    band: rng.below(8),
+  }
+}
+
+test "steps agree with the model, in any units" (seed: Int) {
+  var rng = random.new(seed)
+  for _ in 0..20 {
+    reference = random_points(edit rng)
+    actual = random_points(edit rng)
+    (first, last) = (reference[0].time, reference[reference.size - 1].time)
+    if first == last { continue }
+
+    second = units()[rng.below(4)]
+    volt = units()[rng.below(4)]
+    marks = List.filled_by(3, _ => random_mark(edit rng, first, last))
+    steps = marks.map(mark => mark.in_units(second, volt))
+    tolerance = Tolerance { time: 0, value: 0 }
+    tube = Tube.new(curve_of(scaled(reference, second, volt)), tolerance, steps)
+    reports = tube.check(curve_of(scaled(actual, second, volt))).steps
+    expect reports.map(report => report.step) == steps
+
+    for i, mark in marks {
+      mark.expect_measured(reports[i].reference, reference, second, volt)
+      is_recorded = actual[0].time <= mark.start and mark.end <= actual[actual.size - 1].time
+      expect (reports[i].recording is not none) == is_recorded
+      if reports[i].recording is some(response) {
+        mark.expect_measured(response, actual, second, volt)
+      }
+    }
+  }
+}
