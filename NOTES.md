@@ -22,3 +22,4 @@
 - A jump at a step's start belongs to that step, and one at its end doesn't.
 - Steps may overlap, and are reported in the order they were marked.
 - A signal that's in the settling band for the whole step has a settling time of 0.
+- An overshoot is 0 only if the signal never passes `to`. One that's too small for an F64 is 5e-324, and one that's too large is infinite.

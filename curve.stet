@@ -5,6 +5,16 @@ const largest_number = 1e300
 
 pub fn is_in_range(number: F64) -> Bool { -largest_number <= number <= largest_number }
 
+pub proof fn differences_are_finite(a: F64, b: F64) {
+  claim if is_in_range(a) and is_in_range(b) { (b - a).is_finite() }
+
+  if is_in_range(a) and is_in_range(b) {
+    prove -largest_number - a <= b - a <= largest_number - a
+    prove -largest_number - largest_number <= -largest_number - a
+    prove largest_number - a <= largest_number - (-largest_number)
+  }
+}
+
 pub data Sample { time: F64, value: F64 }
 
 // The time from `start` to `end`, which may be a single instant.
@@ -14,12 +24,12 @@ pub data Span { start: F64, end: F64 }
 pub type Curve { pub readonly samples: List<Sample> }
   claim is_valid(@samples)
 
-spec fn is_valid(samples: [Sample]) -> Bool {
+pub spec fn is_valid(samples: [Sample]) -> Bool {
   (every sample in samples { is_in_range(sample.time) and is_in_range(sample.value) })
     and is_in_time_order(samples)
 }
 
-pub spec fn is_in_time_order(samples: [Sample]) -> Bool {
+spec fn is_in_time_order(samples: [Sample]) -> Bool {
   every later in 0..samples.size {
     every earlier in 0..later { samples[earlier].time <= samples[later].time }
   }

@@ -24,7 +24,13 @@ pub type Tube {
   upper: Ceiling,
   mirrored_lower: Ceiling,
   marks: List<Mark>,
+
+  // What the tube was made from, which only claims can read.
+  pub readonly reference: ProofOnly<Curve>,
 } where span.start <= span.end
+  claim every mark in @marks { mark.reference.is_true_of(@reference, mark.step) }
+
+pub spec fn Tube.marked(self) -> [Step] { @marks.map(mark => mark.step) }
 
 data Mark { step: Step, reference: Response } where step.is_valid()
 
@@ -53,10 +59,14 @@ pub fn Tube.new(reference: Curve, tolerance: Tolerance, marked: [Step] = []) -> 
     every time: F64 { result.span.has(time) == reference.covers(time) }
   }
 
+  claim if succeeds {
+    identical(result.reference, reference) and identical(result.marked(), marked)
+  }
+
   claim succeeds
-    == (reference.samples.size > 0 and tolerance.is_valid() and every step in marked {
-      step.is_valid() and reference.covers(step.start) and reference.covers(step.end)
-    })
+    == (reference.samples.size > 0
+      and tolerance.is_valid()
+      and every step in marked { step.is_valid() and step.is_covered_by(reference) })
 
   span = reference.span() else fail :empty_reference
   if not tolerance.is_valid() { fail :invalid_tolerance }
@@ -73,6 +83,7 @@ pub fn Tube.new(reference: Curve, tolerance: Tolerance, marked: [Step] = []) -> 
     upper: Ceiling(reference, tolerance),
     mirrored_lower: Ceiling(reference.mirrored(), tolerance),
     marks,
+    reference: proof_only(reference),
   }
 }
 
@@ -116,9 +127,11 @@ pub fn Tube.check(self, recording: Curve) -> Report {
     result.missing.is_empty()
   }
 
+  claim identical(result.steps.map(each => each.step), @marked())
   claim every each in result.steps {
-    (each.recording is not none)
-      == (recording.covers(each.step.start) and recording.covers(each.step.end))
+    each.reference.is_true_of(@reference, each.step)
+      and (each.recording is not none) == each.step.is_covered_by(recording)
+      and if each.recording is some(response) { response.is_true_of(recording, each.step) }
   }
 
   Report {

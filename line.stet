@@ -3,7 +3,7 @@
 // Rounding must never decide which of two lines is higher, or a curve could fail against itself, or
 // fail only once its tube was wider. So every sign here is exact, though sizes are rounded.
 
-import ./curve { Sample }
+import ./curve { Sample, differences_are_finite, is_in_range }
 import ./exact { Exact }
 
 // A gap that's smaller than this share of its terms is worked out exactly. Rounding can move a gap
@@ -23,7 +23,11 @@ pub fn Line.value_at(self, time: F64) -> F64 {
 
 // This is slower than `value_at`, but rounds only once, so a value that an F64 can hold is exact.
 pub fn Line.nearest_value_at(self, time: F64) -> F64 {
-  @unrounded_value_at(time) else @scaled_value_at(time).divide_to_float(@exact_duration())
+  claim @lowest() <= result <= @highest()
+
+  value = @unrounded_value_at(time) else @scaled_value_at(time).divide_to_float(@exact_duration())
+  if not (@lowest() <= value <= @highest()) { panic("a line is only read between its ends") }
+  value
 }
 
 // Returns how far this line is above the other. It's zero only if they really meet.
@@ -50,6 +54,11 @@ pub fn Line.scaled_gap_over(self, other: Line, time: F64) -> Exact {
 // Returns the number that's `share` of the way from `from` to `to`. It's exact at both ends, and
 // rounding can't take it past either.
 pub fn interpolate(from: F64, to: F64, share: F64) -> F64 {
+  claim if is_in_range(from) and is_in_range(to) and share.is_finite() {
+    min(from, to) <= result <= max(from, to)
+  }
+
+  proof differences_are_finite(from, to)
   if share == 1 { return to }
   (from + (to - from) * share).clamp(min(from, to), max(from, to))
 }
@@ -60,6 +69,8 @@ fn Line.unrounded_value_at(self, time: F64) -> F64? {
   if time == @end.time { @end.value } else { none }
 }
 
+pub fn Line.lowest(self) -> F64 { min(@start.value, @end.value) }
+pub fn Line.highest(self) -> F64 { max(@start.value, @end.value) }
 fn Line.is_level(self) -> Bool { @start.value == @end.value }
 fn Line.rise(self) -> F64 { @end.value - @start.value }
 fn Line.share_at(self, time: F64) -> F64 { (time - @start.time) / (@end.time - @start.time) }

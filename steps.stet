@@ -1,6 +1,7 @@
 // Rise time, overshoot and settling time.
 
-import ./curve { Curve, Sample, is_in_range, is_in_time_order }
+import ./curve { Curve, Sample, differences_are_finite, is_in_range, is_valid }
+import ./exact { least_positive }
 import ./line { Line, interpolate }
 
 // Marks a time when the signal is meant to go from one level to another, up or down.
@@ -41,66 +42,120 @@ pub data Response {
   settling_time: F64?,
 }
 
+pub spec fn Step.is_covered_by(self, curve: Curve) -> Bool {
+  curve.covers(@start) and curve.covers(@end)
+}
+
+spec fn Step.has(self, sample: Sample) -> Bool { @start <= sample.time < @end }
+
+// The signal is straight between these points, so they're all that a step's measures depend on.
+spec fn Step.corners(self, curve: Curve) -> [Sample] {
+  require @is_covered_by(curve)
+
+  [arrival(curve, @start)] + curve.samples.filter(sample => @has(sample)) + [arrival(curve, @end)]
+}
+
+spec fn Step.is_in_band(self, value: F64) -> Bool {
+  margin = @settling_band * (@to - @from).abs()
+  @to - margin <= value <= @to + margin
+}
+
 // Returns none unless the curve covers the whole step, since the rest could hold a higher peak.
 pub fn measure(curve: Curve, step: Step) -> Response? {
   require step.is_valid()
 
-  claim (result is not none) == (curve.covers(step.start) and curve.covers(step.end))
-  claim if result is some(response) {
-    every sample in curve.samples {
-      if step.start <= sample.time < step.end {
-        not step.is_past(sample.value, response.peak.value)
-      }
-    }
-  }
-
-  claim if result is some(response) and response.settling_time is some(time) {
-    every sample in curve.samples {
-      if step.start <= sample.time < step.end and sample.time - step.start > time {
-        step.is_in_band(sample.value)
-      }
-    }
-  }
+  claim (result is not none) == step.is_covered_by(curve)
+  claim if result is some(response) { response.is_true_of(curve, step) }
 
   recorded = try curve.span()
   if step.start < recorded.start or recorded.end < step.end { return none }
 
   samples = samples_during(curve, step)
   peak = peak_of(samples, step)
+  proof the_peak_overshoots_most(peak, samples, step)
   Response {
     rise_time: rise_time(samples, step),
     peak,
-    overshoot: max(0, (peak.value - step.to) / (step.to - step.from)),
-    settling_time: settled_at(samples, step).map(time => time - step.start),
+    overshoot: overshoot_of(peak.value, step),
+    settling_time: settling_time(samples, step),
   }
+}
+
+pub spec fn Response.is_true_of(self, curve: Curve, step: Step) -> Bool {
+  if not step.is_covered_by(curve) { return false }
+  corners = step.corners(curve)
+  is_peak(@peak, corners, step)
+    and is_overshoot(@overshoot, corners, step)
+    and is_settling_time(@settling_time, corners, step)
+}
+
+spec fn is_peak(peak: Sample, corners: [Sample], step: Step) -> Bool {
+  (any corner in corners { identical(corner, peak) })
+    and every corner in corners { not step.is_past(corner.value, peak.value) }
+}
+
+// No corner overshoots by more, and unless it's too small for an F64, one does by just that much.
+spec fn is_overshoot(overshoot: F64, corners: [Sample], step: Step) -> Bool {
+  if not any corner in corners { step.is_past(corner.value, step.to) } { return overshoot == 0 }
+  overshoot > 0
+    and (every corner in corners { step.share_past(corner.value) <= overshoot })
+    and (overshoot == least_positive
+      or any corner in corners { step.share_past(corner.value) == overshoot })
+}
+
+spec fn Step.share_past(self, value: F64) -> F64 { (value - @to) / (@to - @from) }
+
+// It's from the last corner outside the band to the next, and there's none if that's at the end.
+spec fn is_settling_time(settling_time: F64?, corners: [Sample], step: Step) -> Bool {
+  last = corners.find_last_where(corner => not step.is_in_band(corner.value))
+    else return settling_time == 0
+
+  next = corners.get(last + 1) else return settling_time is none
+  settling_time is some(time) and corners[last].time - step.start <= time <= next.time - step.start
 }
 
 // Returns the part of the curve from the step's start to its end, with a sample at each.
 fn samples_during(curve: Curve, step: Step) -> List<Sample> {
-  claim every sample in curve.samples {
-    if step.start <= sample.time < step.end {
-      any kept in result { identical(kept, sample) }
-    }
-  }
+  proved require step.start < step.end, step.is_covered_by(curve)
 
-  claim if step.start < step.end { is_in_time_order(result) }
+  claim identical(result[..], step.corners(curve))
+  claim is_valid(result)
 
   samples = curve.samples
   first = samples.partition_point(sample => sample.time < step.start)
   last = samples.partition_point(sample => sample.time < step.end)
-  [arrival(samples, first, step.start)] + samples[first..last] + [arrival(samples, last, step.end)]
+  prove identical(samples.filter(sample => step.has(sample)), samples[first..last]) by {
+    spec (before, during, after) = (samples[..first], samples[first..last], samples[last..])
+    prove identical(samples[..], before + during + after)
+    filter_none(before, sample => step.has(sample))
+    filter_all(during, sample => step.has(sample))
+    filter_none(after, sample => step.has(sample))
+    filter_join(before, during, sample => step.has(sample))
+    filter_join(before + during, after, sample => step.has(sample))
+  }
+
+  [arrival(curve, step.start)] + samples[first..last] + [arrival(curve, step.end)]
 }
 
-// Returns the curve's first point at a time, given the first sample that isn't before it.
-fn arrival(samples: [Sample], next: Int, time: F64) -> Sample {
+// Returns the curve's first point at a time.
+fn arrival(curve: Curve, time: F64) -> Sample {
+  proved require curve.covers(time)
+
+  claim result.time == time and is_in_range(result.value)
+  claim every i, sample in curve.samples {
+    if i == 0 or curve.samples[i - 1].time < time {
+      (if time == sample.time { identical(result, sample) })
+        and if i > 0 and time < sample.time {
+          result.value == Line { start: curve.samples[i - 1], end: sample }.nearest_value_at(time)
+        }
+    }
+  }
+
+  samples = curve.samples
+  next = samples.partition_point(sample => sample.time < time)
   if samples[next].time == time { return samples[next] }
   line = Line { start: samples[next - 1], end: samples[next] }
   Sample { time, value: line.nearest_value_at(time) }
-}
-
-spec fn Step.is_in_band(self, value: F64) -> Bool {
-  margin = @settling_band * (@to - @from).abs()
-  @to - margin <= value <= @to + margin
 }
 
 fn Step.is_past(self, value: F64, level: F64) -> Bool {
@@ -110,7 +165,7 @@ fn Step.is_past(self, value: F64, level: F64) -> Bool {
 }
 
 fn peak_of(samples: [Sample], step: Step) -> Sample {
-  claim every sample in samples { not step.is_past(sample.value, result.value) }
+  claim is_peak(result, samples, step)
 
   var peak = samples[0]
   for sample in samples {
@@ -118,6 +173,26 @@ fn peak_of(samples: [Sample], step: Step) -> Sample {
   }
 
   peak
+}
+
+fn overshoot_of(peak: F64, step: Step) -> F64 {
+  if not step.is_past(peak, step.to) { return 0 }
+  max((peak - step.to) / (step.to - step.from), least_positive)
+}
+
+proof fn the_peak_overshoots_most(peak: Sample, samples: [Sample], step: Step) {
+  require step.is_valid(), is_valid(samples), is_peak(peak, samples, step)
+
+  claim is_overshoot(overshoot_of(peak.value, step), samples, step)
+
+  differences_are_finite(step.from, step.to)
+  differences_are_finite(step.to, peak.value)
+  prove every sample in samples {
+    step.share_past(sample.value) <= step.share_past(peak.value)
+  } by {
+    differences_are_finite(step.to, sample.value)
+    cases step.from < step.to
+  }
 }
 
 fn rise_time(samples: [Sample], step: Step) -> F64? {
@@ -134,24 +209,28 @@ fn first_reached_at(samples: [Sample], step: Step, share: F64) -> F64? {
   time_at_level(try samples.get(index - 1), samples[index], level)
 }
 
-fn settled_at(samples: [Sample], step: Step) -> F64? {
-  claim if is_in_time_order(samples) and result is some(time) {
-    every sample in samples {
-      if sample.time > time { step.is_in_band(sample.value) }
-    }
-  }
+fn settling_time(samples: [Sample], step: Step) -> F64? {
+  proved require is_valid(samples), step.is_valid(), is_in_range(step.start)
+
+  claim is_settling_time(result, samples, step)
 
   margin = step.settling_band * (step.to - step.from).abs()
   low = step.to - margin
   high = step.to + margin
-  index =
-    samples.find_last_where(sample => not (low <= sample.value <= high)) else return step.start
-
+  index = samples.find_last_where(sample => not (low <= sample.value <= high)) else return 0
   outside = samples[index]
-  time_at_level(outside, try samples.get(index + 1), if outside.value < low { low } else { high })
+  edge = if outside.value < low { low } else { high }
+  time_at_level(outside, try samples.get(index + 1), edge) - step.start
 }
 
 // Returns when the line between two samples passes a level that lies between their values.
 fn time_at_level(before: Sample, after: Sample, level: F64) -> F64 {
+  claim if is_valid([before, after])
+      and (before.value < level <= after.value or after.value <= level < before.value) {
+    before.time <= result <= after.time
+  }
+
+  proof differences_are_finite(before.value, after.value)
+  proof differences_are_finite(before.value, level)
   interpolate(before.time, after.time, (level - before.value) / (after.value - before.value))
 }

@@ -69,6 +69,11 @@ test "a step that's as far at its end as at its start peaks at its start" {
     == Sample { time: 4, value: 0.6 }
 }
 
+test "an overshoot that's too small a share for an F64 is still above zero" {
+  barely: List<(F64, F64)> = [(10, -1e30), (20, 1e-300), (50, 0)]
+  expect response_of(barely, Step { ..up, from: -1e30, to: 0 })?.overshoot == least_positive
+}
+
 test "the levels and the band can be chosen" {
   step = Step { ..up, rise_from: 0, rise_to: 1, settling_band: 0.25 }
   response = response_of([(10, 0), (30, 100), (50, 100)], step)
