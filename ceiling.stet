@@ -5,6 +5,8 @@
 // through the boxes' early corners, the line through their late corners, and the top of the highest
 // box that spans the time.
 
+part proofs/ceiling
+
 import ./curve { Curve, Sample, is_in_range }
 import ./line { Line }
 
@@ -41,31 +43,122 @@ pub type Piece {
 }
 
 // The pieces run from the reference's first instant to its last, which has a piece to itself.
-pub type Ceiling { tops: List<Top>, pub readonly pieces: List<Piece> }
+pub type Ceiling { pub readonly tops: List<Top>, pub readonly pieces: List<Piece> }
+  claim @pieces.size > 0 and are_rising(@pieces)
+  claim every piece in @pieces { piece.fits(@tops) }
+  claim every i in 1..@pieces.size { @pieces[i - 1].lasts_until(@pieces[i].start, @tops) }
+
+spec fn are_rising(pieces: [Piece]) -> Bool {
+  every later in 0..pieces.size {
+    every earlier in 0..later { pieces[earlier].start < pieces[later].start }
+  }
+}
+
+// Says what a piece's fields mean, by looking at every box.
+spec fn Piece.fits(self, tops: [Top]) -> Bool {
+  0 < @begun <= tops.size
+    and @ended <= tops.size
+    and (every i, top in tops {
+      (if i < @begun { top.early <= @start } else { @start < top.early })
+        and if i < @ended { top.late <= @start } else { @start < top.late }
+    })
+    and (every top in tops {
+      if top.early <= @start <= top.late { top.value <= @peak_at_start }
+    })
+    and (any top in tops {
+      top.early <= @start <= top.late and identical(top.value, @peak_at_start)
+    })
+    and (every top in tops {
+      if top.early <= @start < top.late { @peak is some(peak) and top.value <= peak }
+    })
+    and if @peak is some(peak) {
+      any top in tops {
+        top.early <= @start < top.late and identical(top.value, peak)
+      }
+    }
+}
+
+spec fn Piece.lasts_until(self, end: F64, tops: [Top]) -> Bool {
+  every top in tops {
+    not (@start < top.early < end) and not (@start < top.late < end)
+  }
+}
+
+pub spec fn Ceiling.is_over(self, samples: [Sample], tolerance: Tolerance) -> Bool {
+  @tops.size == samples.size > 0
+    and @pieces[0].start == samples[0].time
+    and @pieces[@pieces.size - 1].start == samples[samples.size - 1].time
+    and every i, sample in samples {
+      @tops[i].early == sample.time - tolerance.time
+        and @tops[i].late == sample.time + tolerance.time
+        and @tops[i].value == sample.value + tolerance.value
+    }
+}
 
 pub fn Ceiling.new(reference: Curve, tolerance: Tolerance) -> Ceiling {
   require tolerance.is_valid(), not reference.samples.is_empty()
 
+  claim result.is_over(reference.samples, tolerance)
+
   tops = reference.samples.map(sample => top_of(sample, tolerance))
   last_time = reference.samples[tops.size - 1].time
+  prove are_in_order(tops)
   var pieces = List<Piece>(), time = reference.samples[0].time, begun = 0, ended = 0
 
   // The open boxes that no later one is as high as, so that the first is the highest.
   var contenders = Deque<Top>()
   loop {
+    invariant time <= last_time and 0 <= begun <= tops.size and 0 <= ended <= tops.size
+    invariant tops[0].early <= time
+    invariant (if pieces.size > 0 { pieces[0].start } else { time }) == reference.samples[0].time
+    invariant are_rising(pieces) and every piece in pieces { piece.start < time }
+    invariant every piece in pieces { piece.fits(tops) }
+    invariant every i in 1..pieces.size { pieces[i - 1].lasts_until(pieces[i].start, tops) }
+    invariant if pieces.last() is some(piece) { piece.lasts_until(time, tops) }
+    invariant every top in tops[..begun] { top.early <= time }
+    invariant every top in tops[begun..] { time <= top.late }
+    invariant every top in tops[..ended] { top.late <= time }
+    invariant are_contenders(contenders.items(), tops, begun, time)
+
     while tops.get(begun) is some(top) and top.early <= time {
+      invariant 0 <= begun <= tops.size
+      invariant every each in tops[..begun] { each.early <= time }
+      invariant every each in tops[begun..] { time <= each.late }
+      invariant are_contenders(contenders.items(), tops, begun, time)
+
+      spec before = contenders.items()
       while contenders.last() is some(last) and last.value <= top.value {
+        invariant contenders.size <= before.size
+          and identical(contenders.items(), before[..contenders.size])
+        invariant every i in contenders.size..before.size { before[i].value <= top.value }
+
         _ = contenders.pop_back()
       }
 
+      proof a_box_joins(before, contenders.size, tops, begun, time)
       contenders.push_back(top)
       begun += 1
     }
 
     peak_at_start = contenders.first()?.value else panic("every piece starts on a box")
-    while tops.get(ended) is some(top) and top.late <= time { ended += 1 }
-    while contenders.first() is some(top) and top.late <= time { _ = contenders.pop_front() }
-    pieces.push(Piece { start: time, begun, ended, peak: contenders.first()?.value, peak_at_start })
+    while tops.get(ended) is some(top) and top.late <= time {
+      invariant 0 <= ended <= tops.size and every each in tops[..ended] { each.late <= time }
+
+      ended += 1
+    }
+
+    spec open = contenders.items()
+    while contenders.first() is some(top) and top.late <= time {
+      invariant contenders.size <= open.size
+        and identical(contenders.items(), open[open.size - contenders.size..])
+      invariant every i in 0..open.size - contenders.size { open[i].late <= time }
+
+      _ = contenders.pop_front()
+    }
+
+    piece = Piece { start: time, begun, ended, peak: contenders.first()?.value, peak_at_start }
+    prove piece.fits(tops)
+    pieces.push(piece)
     if time == last_time { return Ceiling { tops, pieces } }
 
     time = min(last_time, tops[ended].late)

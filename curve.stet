@@ -110,5 +110,11 @@ pub fn Curve.missing_from(self, wanted: Span) -> List<Span> {
 
 // Returns the curve upside down, so that code for its highs can also find its lows.
 pub fn Curve.mirrored(self) -> Curve {
+  claim identical(result.samples[..], upside_down(@samples))
+
   Curve { samples: @samples.map(sample => Sample { time: sample.time, value: -sample.value }) }
+}
+
+pub spec fn upside_down(samples: [Sample]) -> [Sample] {
+  samples.map(sample => Sample { ..sample, value: -sample.value })
 }

@@ -3,7 +3,7 @@
 pub module
 
 import ./ceiling { Ceiling }
-import ./curve
+import ./curve { upside_down }
 import ./excursions { are_in_order, find_excursions }
 import ./steps { measure }
 
@@ -27,7 +27,11 @@ pub type Tube {
 
   // What the tube was made from, which only claims can read.
   pub readonly reference: ProofOnly<Curve>,
+  pub readonly tolerance: ProofOnly<Tolerance>,
 } where span.start <= span.end
+  claim @tolerance.is_valid() and @span == @reference.span()
+  claim @upper.is_over(@reference.samples, @tolerance)
+  claim @mirrored_lower.is_over(upside_down(@reference.samples), @tolerance)
   claim every mark in @marks { mark.reference.is_true_of(@reference, mark.step) }
 
 pub spec fn Tube.marked(self) -> [Step] { @marks.map(mark => mark.step) }
@@ -60,7 +64,9 @@ pub fn Tube.new(reference: Curve, tolerance: Tolerance, marked: [Step] = []) -> 
   }
 
   claim if succeeds {
-    identical(result.reference, reference) and identical(result.marked(), marked)
+    identical(result.reference, reference)
+      and identical(result.tolerance, tolerance)
+      and identical(result.marked(), marked)
   }
 
   claim succeeds
@@ -84,6 +90,7 @@ pub fn Tube.new(reference: Curve, tolerance: Tolerance, marked: [Step] = []) -> 
     mirrored_lower: Ceiling(reference.mirrored(), tolerance),
     marks,
     reference: proof_only(reference),
+    tolerance: proof_only(tolerance),
   }
 }
 
