@@ -166,8 +166,18 @@ pub fn Ceiling.new(reference: Curve, tolerance: Tolerance) -> Ceiling {
   }
 }
 
+pub spec fn Ceiling.has_in_piece(self, index: Int, time: F64) -> Bool {
+  0 <= index < @pieces.size
+    and (time == @pieces[index].start
+      or (index + 1 < @pieces.size and @pieces[index].start < time < @pieces[index + 1].start))
+}
+
 // Returns the index of the piece that holds a time in the reference's span.
 pub fn Ceiling.find_piece(self, time: F64) -> Int {
+  claim if @pieces[0].start <= time <= @pieces[@pieces.size - 1].start {
+    @has_in_piece(result, time)
+  }
+
   @pieces.partition_point(piece => piece.start <= time) - 1
 }
 

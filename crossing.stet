@@ -6,7 +6,7 @@ import ./exact { least_positive }
 import ./line { Line, interpolate }
 
 // A stretch of time above the ceiling, and the first place where it's farthest above.
-pub data Overrun { start: F64, end: F64, depth: F64, deepest_at: F64 }
+pub data Overrun { start: F64, end: F64, depth: F64, deepest_at: F64 } where start <= end
 
 // How far the signal is above one line, at the two ends of a span. It's linear in between, where a
 // time is given as a share of the span.
@@ -20,6 +20,10 @@ fn share_at_zero(first: F64, last: F64) -> F64 { first / (first - last) }
 
 // Whether there's an overrun is decided exactly. Its times and depth are rounded.
 pub fn find_overrun(signal: Line, lines: Lines, span: Span) -> Overrun? {
+  claim if span.start <= span.end and result is some(overrun) {
+    span.start <= overrun.start and overrun.end <= span.end
+  }
+
   var gaps = [Gap { line: signal, first: 0, last: 0 }; 3]
   for i, line in lines {
     first = signal.gap_over(line, span.start)

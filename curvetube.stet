@@ -6,6 +6,7 @@ import ./ceiling { Ceiling }
 import ./curve { upside_down }
 import ./excursions { are_in_order, find_excursions }
 import ./steps { measure }
+import ./verdict { stays_under }
 
 pub type Sample = curve.Sample
 pub type Span = curve.Span
@@ -115,9 +116,16 @@ pub data StepReport { step: Step, reference: Response, recording: Response? }
 // The steps are only measured, and don't count here.
 pub fn Report.passes(self) -> Bool { @excursions.is_empty() and @missing.is_empty() }
 
+// Says whether a recording is inside, for all of the time that it shares with the tube.
+pub spec fn Tube.holds(self, recording: Curve) -> Bool {
+  stays_under(@upper, recording.samples)
+    and stays_under(@mirrored_lower, upside_down(recording.samples))
+}
+
 // Any part of the recording that's before or after the tube's span isn't judged.
 pub fn Tube.check(self, recording: Curve) -> Report {
   claim are_in_order(result.excursions)
+  claim result.excursions.is_empty() == @holds(recording)
   claim every time: F64 {
     if @span.has(time) and not recording.covers(time) {
       not result.passes() and any span in result.missing { span.has(time) }
@@ -154,6 +162,7 @@ pub fn Tube.check(self, recording: Curve) -> Report {
 
 fn Tube.excursions_of(self, recording: Curve) -> List<Excursion> {
   claim are_in_order(result)
+  claim result.is_empty() == @holds(recording)
 
   recorded = recording.span() else return []
   shared = Span { start: max(@span.start, recorded.start), end: min(@span.end, recorded.end) }

@@ -1,9 +1,12 @@
 // Follows a recording along a tube, and lists where it's outside.
 
+part proofs/excursions
+
 import ./ceiling { Ceiling }
 import ./crossing { Overrun, find_overrun }
-import ./curve { Curve, Span }
+import ./curve { Curve, Sample, Span, upside_down }
 import ./line { Line }
+import ./verdict { bend_is_clear, sample_is_clear, stays_under, stretch_is_clear }
 
 pub type Side = above | below
 
@@ -23,7 +26,12 @@ pub fn find_excursions(
   recording: Curve,
   span: Span,
 ) -> List<Excursion> {
+  proved require is_shared(span, upper, recording), is_shared(span, mirrored_lower, recording)
+
   claim are_in_order(result)
+  claim result.is_empty()
+    == (stays_under(upper, recording.samples)
+      and stays_under(mirrored_lower, upside_down(recording.samples)))
 
   above = sweep(upper, recording, span, :above)
   below = sweep(mirrored_lower, recording.mirrored(), span, :below)
@@ -146,34 +154,66 @@ fn earliest_starts(found: [Excursion]) -> List<F64> {
   starts
 }
 
+// Says whether a span is all of the time that a ceiling and a curve both cover.
+pub spec fn is_shared(span: Span, ceiling: Ceiling, curve: Curve) -> Bool {
+  curve.samples.size > 0
+    and span.start <= span.end
+    and span.start == max(ceiling.pieces[0].start, curve.samples[0].time)
+    and span.end == min(
+      ceiling.pieces[ceiling.pieces.size - 1].start,
+      curve.samples[curve.samples.size - 1].time,
+    )
+}
+
 // Visits each instant at which the curve or the ceiling bends, and each stretch between two of
 // them.
 fn sweep(ceiling: Ceiling, curve: Curve, span: Span, side: Side) -> List<Excursion> {
+  proved require is_shared(span, ceiling, curve)
+
+  claim result.is_empty() == stays_under(ceiling, curve.samples)
+
   samples = curve.samples
-  var trail = Trail { side }, time = span.start, piece_index = ceiling.find_piece(time)
+  var trail = Trail { side }, time = span.start, index = ceiling.find_piece(time)
   var next = samples.partition_point(sample => sample.time < time)
   loop {
-    piece = ceiling.pieces[piece_index]
+    invariant span.start <= time <= span.end and is_at(ceiling, index, samples, next, time)
+    invariant if trail.is_empty() { is_clear_before(ceiling, samples, time) }
+    invariant if stays_under(ceiling, samples) { trail.is_empty() }
+
+    piece = ceiling.pieces[index]
     lines = ceiling.lines_at(piece, time)
-    instant = Span { start: time, end: time }
+    spec was_empty = trail.is_empty()
     if samples[next].time > time {
-      trail.add(find_overrun(line_to(curve, next), lines, instant))
+      trail.add(find_overrun(line_to(curve, next), lines, instant(piece.start)))
+      prove trail.is_empty() == (was_empty and bend_is_clear(ceiling, index, samples, next))
     }
 
+    spec (first, is_empty) = (next, trail.is_empty())
     while samples.get(next) is some(sample) and sample.time == time {
-      trail.add(find_overrun(Line.level(sample.value), lines, instant))
+      invariant first <= next <= samples.size and every i in first..next { samples[i].time == time }
+      invariant trail.is_empty()
+        == (is_empty and every i in first..next { sample_is_clear(ceiling, index, samples, i) })
+
+      trail.add(find_overrun(Line.level(sample.value), lines, instant(sample.time)))
       next += 1
     }
 
+    prove if stays_under(ceiling, samples) { trail.is_empty() }
+    prove if trail.is_empty() { is_clear_at(ceiling, samples, time) }
     if time == span.end { return trail.excursions }
 
-    piece_end = ceiling.pieces[piece_index + 1].start
-    stretch = Span { start: time, end: min(samples[next].time, piece_end) }
-    trail.add(find_overrun(line_to(curve, next), ceiling.lines_along(piece), stretch))
-    time = stretch.end
-    if time == piece_end { piece_index += 1 }
+    signal = line_to(curve, next)
+    piece_end = ceiling.pieces[index + 1].start
+    start = max(signal.start.time, piece.start)
+    time = min(signal.end.time, piece_end)
+    spec is_still_empty = trail.is_empty()
+    trail.add(find_overrun(signal, ceiling.lines_along(piece), Span { start, end: time }))
+    prove trail.is_empty() == (is_still_empty and stretch_is_clear(ceiling, index, samples, next))
+    if time == piece_end { index += 1 }
   }
 }
+
+fn instant(time: F64) -> Span { Span { start: time, end: time } }
 
 fn line_to(curve: Curve, index: Int) -> Line {
   Line { start: curve.samples[index - 1], end: curve.samples[index] }
@@ -183,7 +223,11 @@ fn line_to(curve: Curve, index: Int) -> Line {
 // just after, so an overrun there always connects with those of the stretches on either side.
 type Trail { side: Side, excursions: List<Excursion> = [], is_outside: Bool = false }
 
+spec fn Trail.is_empty(self) -> Bool { @excursions.is_empty() }
+
 fn Trail.add(edit self, overrun: Overrun?) {
+  claim @is_empty() == ((old self).is_empty() and overrun is none)
+
   was_outside = replace(edit @is_outside, overrun is not none)
   Overrun { start, end, depth, deepest_at } = overrun else return
   if not was_outside {

@@ -54,6 +54,7 @@ pub fn Line.scaled_gap_over(self, other: Line, time: F64) -> Exact {
 // Returns the number that's `share` of the way from `from` to `to`. It's exact at both ends, and
 // rounding can't take it past either.
 pub fn interpolate(from: F64, to: F64, share: F64) -> F64 {
+  claim not (result < min(from, to)) and not (result > max(from, to))
   claim if is_in_range(from) and is_in_range(to) and share.is_finite() {
     min(from, to) <= result <= max(from, to)
   }

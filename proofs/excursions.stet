@@ -1,0 +1,34 @@
+// How far a sweep has got.
+
+part of excursions
+
+// It has reached `time`, in the piece at `index`, and `next` is the first sample that isn't before.
+spec fn is_at(ceiling: Ceiling, index: Int, samples: [Sample], next: Int, time: F64) -> Bool {
+  ceiling.has_in_piece(index, time)
+    and 0 <= next < samples.size
+    and time <= samples[next].time
+    and (next == 0 or samples[next - 1].time < time)
+    and (time == samples[next].time or (time == ceiling.pieces[index].start and next > 0))
+}
+
+spec fn is_clear_before(ceiling: Ceiling, samples: [Sample], time: F64) -> Bool {
+  every index, piece in ceiling.pieces {
+    every i, sample in samples {
+      (if sample.time < time { sample_is_clear(ceiling, index, samples, i) })
+        and (if piece.start < time { bend_is_clear(ceiling, index, samples, i) })
+        and if sample.time <= time
+            or (ceiling.pieces.get(index + 1) is some(later) and later.start <= time) {
+              stretch_is_clear(ceiling, index, samples, i)
+            }
+    }
+  }
+}
+
+spec fn is_clear_at(ceiling: Ceiling, samples: [Sample], time: F64) -> Bool {
+  every index, piece in ceiling.pieces {
+    every i, sample in samples {
+      (if sample.time == time { sample_is_clear(ceiling, index, samples, i) })
+        and if piece.start == time { bend_is_clear(ceiling, index, samples, i) }
+    }
+  }
+}
