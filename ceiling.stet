@@ -8,6 +8,7 @@
 part proofs/ceiling
 
 import ./curve { Curve, Sample, is_in_range }
+import ./crossing { is_plainly_clear }
 import ./line { Line }
 
 // How far a signal may be from the reference, in either direction. Both apply at once.
@@ -19,6 +20,10 @@ pub fn Tolerance.is_valid(self) -> Bool {
 
 // The top of a sample's box.
 pub data Top { early: F64, late: F64, value: F64 }
+
+pub spec fn Top.is_over(self, point: Sample) -> Bool {
+  @early <= point.time <= @late and point.value <= @value
+}
 
 // This is the only rounding that shapes the tube. It can't shrink a box as the tolerance grows, or
 // leave a sample outside its own box.
@@ -44,7 +49,7 @@ pub type Piece {
 
 // The pieces run from the reference's first instant to its last, which has a piece to itself.
 pub type Ceiling { pub readonly tops: List<Top>, pub readonly pieces: List<Piece> }
-  claim @pieces.size > 0 and are_rising(@pieces)
+  claim are_in_order(@tops) and @pieces.size > 0 and are_rising(@pieces)
   claim every piece in @pieces { piece.fits(@tops) }
   claim every i in 1..@pieces.size { @pieces[i - 1].lasts_until(@pieces[i].start, @tops) }
 
@@ -89,9 +94,9 @@ pub spec fn Ceiling.is_over(self, samples: [Sample], tolerance: Tolerance) -> Bo
     and @pieces[0].start == samples[0].time
     and @pieces[@pieces.size - 1].start == samples[samples.size - 1].time
     and every i, sample in samples {
-      @tops[i].early == sample.time - tolerance.time
-        and @tops[i].late == sample.time + tolerance.time
-        and @tops[i].value == sample.value + tolerance.value
+      identical(@tops[i].early, sample.time - tolerance.time)
+        and identical(@tops[i].late, sample.time + tolerance.time)
+        and identical(@tops[i].value, sample.value + tolerance.value)
     }
 }
 

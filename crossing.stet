@@ -20,9 +20,13 @@ fn share_at_zero(first: F64, last: F64) -> F64 { first / (first - last) }
 
 // Whether there's an overrun is decided exactly. Its times and depth are rounded.
 pub fn find_overrun(signal: Line, lines: Lines, span: Span) -> Overrun? {
+  claim if is_plainly_clear(signal, lines) { result is none }
   claim if span.start <= span.end and result is some(overrun) {
     span.start <= overrun.start and overrun.end <= span.end
   }
+
+  // This takes no arithmetic, which lets a proof show that a curve passes against itself.
+  if lines.any(line => signal.is_plainly_under(line)) { return none }
 
   var gaps = [Gap { line: signal, first: 0, last: 0 }; 3]
   for i, line in lines {
@@ -56,6 +60,10 @@ pub fn find_overrun(signal: Line, lines: Lines, span: Span) -> Overrun? {
     depth: max(depth_at(gaps, deepest), least_positive),
     deepest_at: interpolate(span.start, span.end, deepest).clamp(start, end),
   }
+}
+
+pub spec fn is_plainly_clear(signal: Line, lines: Lines) -> Bool {
+  any line in lines { signal.is_plainly_under(line) }
 }
 
 // Says whether the signal gets above one line before it drops below another, as it does when it

@@ -6,7 +6,7 @@ import ./ceiling { Ceiling }
 import ./curve { upside_down }
 import ./excursions { are_in_order, find_excursions }
 import ./steps { measure }
-import ./verdict { stays_under }
+import ./verdict { samples_in_their_boxes_stay_under, stays_under }
 
 pub type Sample = curve.Sample
 pub type Span = curve.Span
@@ -122,10 +122,26 @@ pub spec fn Tube.holds(self, recording: Curve) -> Bool {
     and stays_under(@mirrored_lower, upside_down(recording.samples))
 }
 
+// Says whether each sample is within both allowances of the reference's sample at the same index.
+pub spec fn is_near(samples: [Sample], reference: [Sample], tolerance: Tolerance) -> Bool {
+  samples.size == reference.size and every i, sample in samples {
+    reference[i].time - tolerance.time <= sample.time <= reference[i].time + tolerance.time
+      and sample.value <= reference[i].value + tolerance.value
+      and -sample.value <= -reference[i].value + tolerance.value
+  }
+}
+
 // Any part of the recording that's before or after the tube's span isn't judged.
 pub fn Tube.check(self, recording: Curve) -> Report {
   claim are_in_order(result.excursions)
   claim result.excursions.is_empty() == @holds(recording)
+  claim if is_near(recording.samples, @reference.samples, @tolerance) {
+    result.excursions.is_empty()
+  } by {
+    samples_in_their_boxes_stay_under(@upper, recording.samples)
+    samples_in_their_boxes_stay_under(@mirrored_lower, upside_down(recording.samples))
+  }
+
   claim every time: F64 {
     if @span.has(time) and not recording.covers(time) {
       not result.passes() and any span in result.missing { span.has(time) }

@@ -4,7 +4,7 @@ part proofs/excursions
 
 import ./ceiling { Ceiling }
 import ./crossing { Overrun, find_overrun }
-import ./curve { Curve, Sample, Span, upside_down }
+import ./curve { Curve, Sample, Span, is_valid, upside_down }
 import ./line { Line }
 import ./verdict { bend_is_clear, sample_is_clear, stays_under, stretch_is_clear }
 
@@ -204,6 +204,7 @@ fn sweep(ceiling: Ceiling, curve: Curve, span: Span, side: Side) -> List<Excursi
 
     signal = line_to(curve, next)
     piece_end = ceiling.pieces[index + 1].start
+    proof a_sweep_skips_nothing(ceiling, index, samples, next, time)
     start = max(signal.start.time, piece.start)
     time = min(signal.end.time, piece_end)
     spec is_still_empty = trail.is_empty()

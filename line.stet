@@ -44,6 +44,19 @@ pub fn Line.gap_over(self, other: Line, time: F64) -> F64 {
   @scaled_gap_over(other, time).divide_to_float(@exact_duration().mul(other.exact_duration()))
 }
 
+// Says whether the ends alone show that this line isn't above the other at any time that they
+// share. The other's ends are no lower, and a slope's are also no later if it rises, or earlier if
+// it falls.
+pub fn Line.is_plainly_under(self, other: Line) -> Bool {
+  if @highest() <= other.lowest() { return true }
+  if not (@start.value <= other.start.value and @end.value <= other.end.value) { return false }
+  if @start.value < @end.value {
+    other.start.time <= @start.time and other.end.time <= @end.time
+  } else {
+    @start.time <= other.start.time and @end.time <= other.end.time
+  }
+}
+
 // Returns the exact gap times the durations of both lines, which takes no division.
 pub fn Line.scaled_gap_over(self, other: Line, time: F64) -> Exact {
   mine = @scaled_value_at(time).mul(other.exact_duration())

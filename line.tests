@@ -40,3 +40,22 @@ test "lines that nearly meet get the sign and the digits of the exact gap" (seed
     expect short.gap_over(long, time).is_near(exact, exact.abs() * 1e-5)
   }
 }
+
+test "a line that's plainly under another is under it wherever both can be read" {
+  var lines = List<Line>()
+  for (start, end) in [(0.0, 2.0), (0.0, 3.0), (1.0, 2.0), (1.0, 3.0), (1.0, 4.0), (2.0, 4.0)] {
+    for first in 0..4 {
+      for last in 0..4 { lines.push(line((start, F64(first)), (end, F64(last)))) }
+    }
+  }
+
+  for lower in lines {
+    expect lower.is_plainly_under(lower)
+    for upper in lines.filter(each => lower.is_plainly_under(each)) {
+      start = max(lower.start.time, upper.start.time)
+      end = min(lower.end.time, upper.end.time)
+      expect lower.scaled_gap_over(upper, start).sign() <= 0
+      expect lower.scaled_gap_over(upper, end).sign() <= 0
+    }
+  }
+}

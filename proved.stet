@@ -1,7 +1,8 @@
 // Laws that compare several calls. This file is only here for its proofs.
 
 import ./ceiling { Tolerance, top_of }
-import ./curve { Sample, is_in_range }
+import ./curve { Curve, Sample, is_in_range }
+import ./curvetube { Step, Tube, is_near }
 
 pub proof fn a_box_holds_its_sample(sample: Sample, tolerance: Tolerance) {
   require is_in_range(sample.time), is_in_range(sample.value), tolerance.is_valid()
@@ -17,4 +18,12 @@ pub proof fn widening_never_shrinks_a_box(sample: Sample, narrow: Tolerance, wid
   spec small = top_of(sample, narrow)
   spec large = top_of(sample, wide)
   claim large.early <= small.early and small.late <= large.late and small.value <= large.value
+}
+
+pub proof fn a_curve_passes_against_itself(curve: Curve, tolerance: Tolerance, steps: [Step]) {
+  claim if Tube.new(curve, tolerance, steps) returns tube and tube.check(curve) returns report {
+    report.passes()
+  }
+
+  prove if tolerance.is_valid() { is_near(curve.samples, curve.samples, tolerance) }
 }

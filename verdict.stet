@@ -1,6 +1,8 @@
 // What it means for a curve to stay under a ceiling. This file is only here for claims.
 
-import ./ceiling { Ceiling, Lines }
+import ./ceiling {
+  Ceiling, Lines, a_ceiling_is_over_each_box, a_ceiling_is_over_lines_between_boxes,
+}
 import ./crossing { find_overrun }
 import ./curve { Sample, Span }
 import ./line { Line }
@@ -46,5 +48,37 @@ pub spec fn stretch_is_clear(ceiling: Ceiling, index: Int, samples: [Sample], i:
 pub spec fn is_clear(signal: Line, lines: Lines, span: Span) -> Bool {
   opaque
 
-  find_overrun(signal, lines, span) returns _ and find_overrun(signal, lines, span) is none
+  if find_overrun(signal, lines, span) returns found { found is none }
+}
+
+pub proof fn samples_in_their_boxes_stay_under(ceiling: Ceiling, samples: [Sample]) {
+  require samples.size == ceiling.tops.size
+  require every i, sample in samples { ceiling.tops[i].is_over(sample) }
+
+  claim stays_under(ceiling, samples)
+
+  prove every index in 0..ceiling.pieces.size {
+    every i in 0..samples.size {
+      sample_is_clear(ceiling, index, samples, i)
+        and bend_is_clear(ceiling, index, samples, i)
+        and stretch_is_clear(ceiling, index, samples, i)
+    }
+  } by {
+    if ceiling.has_in_piece(index, samples[i].time) {
+      a_ceiling_is_over_each_box(ceiling, index, i, samples[i])
+    }
+
+    if i > 0 {
+      spec time = max(samples[i - 1].time, ceiling.pieces[index].start)
+      if time < samples[i].time and ceiling.has_in_piece(index, time) {
+        a_ceiling_is_over_lines_between_boxes(
+          ceiling,
+          index,
+          i,
+          Line { start: samples[i - 1], end: samples[i] },
+          time,
+        )
+      }
+    }
+  }
 }

@@ -38,3 +38,47 @@ proof fn a_box_joins(contenders: [Top], kept: Int, tops: [Top], begun: Int, time
 
   claim are_contenders(contenders[..kept] + [tops[begun]], tops, begun + 1, time)
 }
+
+pub proof fn a_ceiling_is_over_each_box(ceiling: Ceiling, index: Int, i: Int, point: Sample) {
+  require 0 <= i < ceiling.tops.size, ceiling.tops[i].is_over(point)
+  require ceiling.has_in_piece(index, point.time)
+
+  spec piece = ceiling.pieces[index]
+  claim is_plainly_clear(Line.level(point.value), ceiling.lines_at(piece, point.time))
+  claim if point.time < ceiling.tops[i].late {
+    is_plainly_clear(Line.level(point.value), ceiling.lines_along(piece))
+  }
+
+  prove piece.fits(ceiling.tops)
+  prove ceiling.tops[i].early <= piece.start
+  prove Line.level(point.value).is_plainly_under(ceiling.lines_at(piece, point.time)[0])
+}
+
+// A line that rises is under the next box once that has begun, and until then, under the line
+// through the early corners. One that falls is under its first box, and then the late corners.
+pub proof fn a_ceiling_is_over_lines_between_boxes(
+  ceiling: Ceiling,
+  index: Int,
+  i: Int,
+  line: Line,
+  time: F64,
+) {
+  require 0 < i < ceiling.tops.size
+  require ceiling.tops[i - 1].is_over(line.start), ceiling.tops[i].is_over(line.end)
+  require ceiling.has_in_piece(index, time), line.start.time <= time < line.end.time
+
+  spec piece = ceiling.pieces[index]
+  claim is_plainly_clear(line, ceiling.lines_along(piece))
+  claim is_plainly_clear(line, ceiling.lines_at(piece, time))
+
+  prove piece.fits(ceiling.tops)
+  prove piece.begun >= i and piece.ended <= i
+  spec which = if line.start.value < line.end.value {
+    if piece.begun == i { 1 } else { 0 }
+  } else {
+    if piece.ended == i { 2 } else { 0 }
+  }
+
+  prove line.is_plainly_under(ceiling.lines_along(piece)[which])
+  prove line.is_plainly_under(ceiling.lines_at(piece, time)[which])
+}

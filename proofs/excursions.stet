@@ -32,3 +32,23 @@ spec fn is_clear_at(ceiling: Ceiling, samples: [Sample], time: F64) -> Bool {
     }
   }
 }
+
+// Nothing bends between one stop and the next, so one stretch is all that there is to check.
+proof fn a_sweep_skips_nothing(
+  ceiling: Ceiling,
+  index: Int,
+  samples: [Sample],
+  next: Int,
+  time: F64,
+) {
+  require is_valid(samples),
+    0 < next < samples.size,
+    samples[next - 1].time <= time < samples[next].time
+  require ceiling.has_in_piece(index, time), index + 1 < ceiling.pieces.size
+
+  claim if is_clear_before(ceiling, samples, time)
+      and is_clear_at(ceiling, samples, time)
+      and stretch_is_clear(ceiling, index, samples, next) {
+    is_clear_before(ceiling, samples, min(samples[next].time, ceiling.pieces[index + 1].start))
+  }
+}
