@@ -100,6 +100,28 @@ pub spec fn Ceiling.is_over(self, samples: [Sample], tolerance: Tolerance) -> Bo
     }
 }
 
+// Says whether a line is a box's top, or joins the same corners of two neighbors, at this time.
+pub spec fn is_edge(tops: [Top], line: Line, time: F64) -> Bool {
+  any i, top in tops {
+    (top.early <= time <= top.late and identical(line, Line.level(top.value)))
+      or (i > 0 and line.start.time <= time < line.end.time and joins(line, tops[i - 1], top))
+  }
+}
+
+pub spec fn joins(line: Line, from: Top, to: Top) -> Bool {
+  line.start.value == from.value
+    and line.end.value == to.value
+    and ((line.start.time == from.early and line.end.time == to.early)
+      or (line.start.time == from.late and line.end.time == to.late))
+}
+
+// Says whether a point is above all that the boxes sweep. This doesn't look at the pieces.
+pub spec fn Ceiling.is_under(self, point: Sample) -> Bool {
+  every line: Line {
+    if is_edge(@tops, line, point.time) { line.is_under(point) }
+  }
+}
+
 pub fn Ceiling.new(reference: Curve, tolerance: Tolerance) -> Ceiling {
   require tolerance.is_valid(), not reference.samples.is_empty()
 

@@ -1,7 +1,7 @@
 // Where one straight stretch of a signal is above a ceiling's three lines at once.
 
 import ./ceiling { Lines }
-import ./curve { Span }
+import ./curve { Sample, Span }
 import ./exact { least_positive }
 import ./line { Line, interpolate }
 
@@ -21,6 +21,14 @@ fn share_at_zero(first: F64, last: F64) -> F64 { first / (first - last) }
 // Whether there's an overrun is decided exactly. Its times and depth are rounded.
 pub fn find_overrun(signal: Line, lines: Lines, span: Span) -> Overrun? {
   claim if is_plainly_clear(signal, lines) { result is none }
+  claim if identical(signal, Line.level(signal.start.value))
+      and span.start == span.end
+      and every line in lines {
+        line.is_under(Sample { time: span.start, value: signal.start.value })
+      } {
+    result is not none
+  }
+
   claim if span.start <= span.end and result is some(overrun) {
     span.start <= overrun.start and overrun.end <= span.end
   }

@@ -4,7 +4,7 @@ pub module
 
 import ./ceiling { Ceiling }
 import ./curve { upside_down }
-import ./excursions { are_in_order, find_excursions }
+import ./excursions { are_in_order, find_excursions, is_reported }
 import ./steps { measure }
 import ./verdict { samples_in_their_boxes_stay_under, stays_under }
 
@@ -22,8 +22,8 @@ pub type Response = steps.Response
 // from the reference's first sample to its last.
 pub type Tube {
   pub readonly span: Span,
-  upper: Ceiling,
-  mirrored_lower: Ceiling,
+  internal readonly upper: Ceiling,
+  internal readonly mirrored_lower: Ceiling,
   marks: List<Mark>,
 
   // What the tube was made from, which only claims can read.
@@ -122,6 +122,20 @@ pub spec fn Tube.holds(self, recording: Curve) -> Bool {
     and stays_under(@mirrored_lower, upside_down(recording.samples))
 }
 
+// Says whether each sample that's outside the tube is in an excursion, and so fails.
+pub spec fn Tube.has_reported(self, recording: Curve, excursions: [Excursion]) -> Bool {
+  (every sample in recording.samples {
+    if @span.has(sample.time) and @upper.is_under(sample) {
+      is_reported(excursions, sample.time, :above)
+    }
+  })
+    and every sample in upside_down(recording.samples) {
+      if @span.has(sample.time) and @mirrored_lower.is_under(sample) {
+        is_reported(excursions, sample.time, :below)
+      }
+    }
+}
+
 // Says whether each sample is within both allowances of the reference's sample at the same index.
 pub spec fn is_near(samples: [Sample], reference: [Sample], tolerance: Tolerance) -> Bool {
   samples.size == reference.size and every i, sample in samples {
@@ -142,6 +156,7 @@ pub fn Tube.check(self, recording: Curve) -> Report {
     samples_in_their_boxes_stay_under(@mirrored_lower, upside_down(recording.samples))
   }
 
+  claim @has_reported(recording, result.excursions)
   claim every time: F64 {
     if @span.has(time) and not recording.covers(time) {
       not result.passes() and any span in result.missing { span.has(time) }
@@ -179,6 +194,7 @@ pub fn Tube.check(self, recording: Curve) -> Report {
 fn Tube.excursions_of(self, recording: Curve) -> List<Excursion> {
   claim are_in_order(result)
   claim result.is_empty() == @holds(recording)
+  claim @has_reported(recording, result)
 
   recorded = recording.span() else return []
   shared = Span { start: max(@span.start, recorded.start), end: min(@span.end, recorded.end) }

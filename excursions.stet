@@ -2,7 +2,7 @@
 
 part proofs/excursions
 
-import ./ceiling { Ceiling }
+import ./ceiling { Ceiling, a_ceiling_is_made_of_edges }
 import ./crossing { Overrun, find_overrun }
 import ./curve { Curve, Sample, Span, is_valid, upside_down }
 import ./line { Line }
@@ -33,6 +33,16 @@ pub fn find_excursions(
     == (stays_under(upper, recording.samples)
       and stays_under(mirrored_lower, upside_down(recording.samples)))
 
+  claim every sample in recording.samples {
+    if span.has(sample.time) and upper.is_under(sample) { is_reported(result, sample.time, :above) }
+  }
+
+  claim every sample in upside_down(recording.samples) {
+    if span.has(sample.time) and mirrored_lower.is_under(sample) {
+      is_reported(result, sample.time, :below)
+    }
+  }
+
   above = sweep(upper, recording, span, :above)
   below = sweep(mirrored_lower, recording.mirrored(), span, :below)
   put_in_order(above + below)
@@ -45,6 +55,11 @@ pub spec fn are_in_order(excursions: [Excursion]) -> Bool {
 }
 
 pub spec fn Excursion.has(self, time: F64) -> Bool { @start <= time <= @end }
+
+// Trimming could hand the time to a neighbor, so this doesn't say that it's the same excursion.
+pub spec fn is_reported(excursions: [Excursion], time: F64, side: Side) -> Bool {
+  (any each in excursions { each.has(time) }) and any each in excursions { each.side == side }
+}
 
 // Where a recording goes straight through a thin tube, rounding can put its exit on one side before
 // its entry from the other. So this sorts by the middles, which rounding can't move far.
@@ -171,6 +186,8 @@ fn sweep(ceiling: Ceiling, curve: Curve, span: Span, side: Side) -> List<Excursi
   proved require is_shared(span, ceiling, curve)
 
   claim result.is_empty() == stays_under(ceiling, curve.samples)
+  claim every each in result { each.side == side }
+  claim has_reported(result, ceiling, curve.samples, span, curve.samples.size)
 
   samples = curve.samples
   var trail = Trail { side }, time = span.start, index = ceiling.find_piece(time)
@@ -179,6 +196,8 @@ fn sweep(ceiling: Ceiling, curve: Curve, span: Span, side: Side) -> List<Excursi
     invariant span.start <= time <= span.end and is_at(ceiling, index, samples, next, time)
     invariant if trail.is_empty() { is_clear_before(ceiling, samples, time) }
     invariant if stays_under(ceiling, samples) { trail.is_empty() }
+    invariant trail.side == side and trail.ends_by(time)
+    invariant has_reported(trail.excursions, ceiling, samples, span, next)
 
     piece = ceiling.pieces[index]
     lines = ceiling.lines_at(piece, time)
@@ -193,7 +212,10 @@ fn sweep(ceiling: Ceiling, curve: Curve, span: Span, side: Side) -> List<Excursi
       invariant first <= next <= samples.size and every i in first..next { samples[i].time == time }
       invariant trail.is_empty()
         == (is_empty and every i in first..next { sample_is_clear(ceiling, index, samples, i) })
+      invariant trail.side == side and trail.ends_by(time)
+      invariant has_reported(trail.excursions, ceiling, samples, span, next)
 
+      proof a_ceiling_is_made_of_edges(ceiling, index, sample.time)
       trail.add(find_overrun(Line.level(sample.value), lines, instant(sample.time)))
       next += 1
     }
@@ -223,11 +245,27 @@ fn line_to(curve: Curve, index: Int) -> Line {
 // Joins overruns into excursions. At an instant, the ceiling is at least as high as just before and
 // just after, so an overrun there always connects with those of the stretches on either side.
 type Trail { side: Side, excursions: List<Excursion> = [], is_outside: Bool = false }
+  claim every each in @excursions { each.side == @side }
 
 spec fn Trail.is_empty(self) -> Bool { @excursions.is_empty() }
 
+spec fn Trail.ends_by(self, time: F64) -> Bool {
+  every each in @excursions { each.end <= time }
+}
+
+spec fn Trail.has(self, time: F64) -> Bool {
+  any each in @excursions { each.has(time) }
+}
+
 fn Trail.add(edit self, overrun: Overrun?) {
   claim @is_empty() == ((old self).is_empty() and overrun is none)
+  claim @side == old @side
+  claim if overrun is none { identical(@excursions, old @excursions) }
+  claim if overrun is some(added) and (old self).ends_by(added.start) {
+    @ends_by(added.end) and every time: F64 {
+      if added.start <= time <= added.end or (old self).has(time) { @has(time) }
+    }
+  }
 
   was_outside = replace(edit @is_outside, overrun is not none)
   Overrun { start, end, depth, deepest_at } = overrun else return

@@ -57,6 +57,14 @@ pub fn Line.is_plainly_under(self, other: Line) -> Bool {
   }
 }
 
+// A slope is judged by `gap_over`, whose sign is only tested.
+pub spec fn Line.is_under(self, point: Sample) -> Bool {
+  @lowest() < point.value
+    and if not @is_level() and Line.level(point.value).gap_over(self, point.time) returns gap {
+      gap > 0
+    }
+}
+
 // Returns the exact gap times the durations of both lines, which takes no division.
 pub fn Line.scaled_gap_over(self, other: Line, time: F64) -> Exact {
   mine = @scaled_value_at(time).mul(other.exact_duration())

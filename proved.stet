@@ -1,7 +1,7 @@
 // Laws that compare several calls. This file is only here for its proofs.
 
 import ./ceiling { Tolerance, top_of }
-import ./curve { Curve, Sample, is_in_range }
+import ./curve { Curve, Sample, is_in_range, upside_down }
 import ./curvetube { Step, Tube, is_near }
 
 pub proof fn a_box_holds_its_sample(sample: Sample, tolerance: Tolerance) {
@@ -26,4 +26,27 @@ pub proof fn a_curve_passes_against_itself(curve: Curve, tolerance: Tolerance, s
   }
 
   prove if tolerance.is_valid() { is_near(curve.samples, curve.samples, tolerance) }
+}
+
+// What "outside" comes to in the simplest case, where it takes no arithmetic on slopes.
+pub proof fn a_sample_too_far_from_a_steady_reference_fails(
+  tube: Tube,
+  level: F64,
+  recording: Curve,
+  i: Int,
+) {
+  require every sample in tube.reference.samples { sample.value == level }
+  require 0 <= i < recording.samples.size, tube.span.has(recording.samples[i].time)
+
+  spec value = recording.samples[i].value
+  claim if (value > level + tube.tolerance.value or -value > -level + tube.tolerance.value)
+      and tube.check(recording) returns report {
+    not report.passes()
+  }
+
+  spec (point, flipped) = (recording.samples[i], upside_down(recording.samples)[i])
+  prove every top in tube.upper.tops { top.value == level + tube.tolerance.value }
+  prove every top in tube.mirrored_lower.tops { top.value == -level + tube.tolerance.value }
+  prove if value > level + tube.tolerance.value { tube.upper.is_under(point) }
+  prove if -value > -level + tube.tolerance.value { tube.mirrored_lower.is_under(flipped) }
 }

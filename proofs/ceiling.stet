@@ -82,3 +82,19 @@ pub proof fn a_ceiling_is_over_lines_between_boxes(
   prove line.is_plainly_under(ceiling.lines_along(piece)[which])
   prove line.is_plainly_under(ceiling.lines_at(piece, time)[which])
 }
+
+pub proof fn a_ceiling_is_made_of_edges(ceiling: Ceiling, index: Int, time: F64) {
+  require ceiling.has_in_piece(index, time)
+
+  spec piece = ceiling.pieces[index]
+  claim every line in ceiling.lines_at(piece, time) { is_edge(ceiling.tops, line, time) }
+
+  spec (tops, lines) = (ceiling.tops, ceiling.lines_at(piece, time))
+  prove piece.fits(tops) and ceiling.pieces[ceiling.pieces.size - 1].fits(tops)
+  prove time <= tops[tops.size - 1].late
+  prove if piece.begun < tops.size { time < tops[piece.begun].early }
+  prove if piece.ended < tops.size { time < tops[piece.ended].late }
+  prove is_edge(tops, lines[1], time)
+  prove is_edge(tops, lines[2], time)
+  prove is_edge(tops, lines[0], time)
+}

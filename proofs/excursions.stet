@@ -33,6 +33,21 @@ spec fn is_clear_at(ceiling: Ceiling, samples: [Sample], time: F64) -> Bool {
   }
 }
 
+// Each sample before `next` that's above the ceiling is in an excursion.
+spec fn has_reported(
+  found: [Excursion],
+  ceiling: Ceiling,
+  samples: [Sample],
+  span: Span,
+  next: Int,
+) -> Bool {
+  every i, sample in samples {
+    if i < next and span.has(sample.time) and ceiling.is_under(sample) {
+      any each in found { each.has(sample.time) }
+    }
+  }
+}
+
 // Nothing bends between one stop and the next, so one stretch is all that there is to check.
 proof fn a_sweep_skips_nothing(
   ceiling: Ceiling,
