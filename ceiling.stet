@@ -108,6 +108,14 @@ pub spec fn is_edge(tops: [Top], line: Line, time: F64) -> Bool {
   }
 }
 
+// The same, but for an edge that goes on after that time.
+pub spec fn is_lasting_edge(tops: [Top], line: Line, time: F64) -> Bool {
+  any i, top in tops {
+    (top.early <= time < top.late and identical(line, Line.level(top.value)))
+      or (i > 0 and line.start.time <= time < line.end.time and joins(line, tops[i - 1], top))
+  }
+}
+
 pub spec fn joins(line: Line, from: Top, to: Top) -> Bool {
   line.start.value == from.value
     and line.end.value == to.value

@@ -3,6 +3,7 @@
 import ./ceiling { Tolerance, top_of }
 import ./curve { Curve, Sample, is_in_range, upside_down }
 import ./curvetube { Step, Tube, is_near }
+import ./widening { is_wider, wider_allowances_make_a_wider_ceiling }
 
 pub proof fn a_box_holds_its_sample(sample: Sample, tolerance: Tolerance) {
   require is_in_range(sample.time), is_in_range(sample.value), tolerance.is_valid()
@@ -49,4 +50,27 @@ pub proof fn a_sample_too_far_from_a_steady_reference_fails(
   prove every top in tube.mirrored_lower.tops { top.value == -level + tube.tolerance.value }
   prove if value > level + tube.tolerance.value { tube.upper.is_under(point) }
   prove if -value > -level + tube.tolerance.value { tube.mirrored_lower.is_under(flipped) }
+}
+
+pub spec fn is_widened(wide: Tube, narrow: Tube) -> Bool {
+  identical(wide.reference, narrow.reference)
+    and narrow.tolerance.time <= wide.tolerance.time
+    and narrow.tolerance.value <= wide.tolerance.value
+}
+
+// With `a_wider_ceiling_is_nowhere_lower`, this shows that neither edge ever moves in.
+pub proof fn widening_widens_both_ceilings(narrow: Tube, wide: Tube) {
+  require is_widened(wide, narrow)
+
+  claim is_wider(wide.upper, narrow.upper) and is_wider(wide.mirrored_lower, narrow.mirrored_lower)
+
+  spec (samples, small, large) = (narrow.reference.samples, narrow.tolerance, wide.tolerance)
+  wider_allowances_make_a_wider_ceiling(samples, narrow.upper, small, wide.upper, large)
+  wider_allowances_make_a_wider_ceiling(
+    upside_down(samples),
+    narrow.mirrored_lower,
+    small,
+    wide.mirrored_lower,
+    large,
+  )
 }

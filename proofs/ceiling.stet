@@ -88,6 +88,9 @@ pub proof fn a_ceiling_is_made_of_edges(ceiling: Ceiling, index: Int, time: F64)
 
   spec piece = ceiling.pieces[index]
   claim every line in ceiling.lines_at(piece, time) { is_edge(ceiling.tops, line, time) }
+  claim if index + 1 < ceiling.pieces.size {
+    every line in ceiling.lines_along(piece) { is_lasting_edge(ceiling.tops, line, time) }
+  }
 
   spec (tops, lines) = (ceiling.tops, ceiling.lines_at(piece, time))
   prove piece.fits(tops) and ceiling.pieces[ceiling.pieces.size - 1].fits(tops)
@@ -97,4 +100,11 @@ pub proof fn a_ceiling_is_made_of_edges(ceiling: Ceiling, index: Int, time: F64)
   prove is_edge(tops, lines[1], time)
   prove is_edge(tops, lines[2], time)
   prove is_edge(tops, lines[0], time)
+  if index + 1 < ceiling.pieces.size {
+    spec along = ceiling.lines_along(piece)
+    prove time < ceiling.pieces[index + 1].start <= tops[tops.size - 1].late
+    prove is_lasting_edge(tops, along[1], time)
+    prove is_lasting_edge(tops, along[2], time)
+    prove is_lasting_edge(tops, along[0], time)
+  }
 }
