@@ -3,7 +3,10 @@
 import ./ceiling { Tolerance, top_of }
 import ./curve { Curve, Sample, is_in_range, upside_down }
 import ./curvetube { Step, Tube, is_near }
-import ./widening { is_wider, wider_allowances_make_a_wider_ceiling }
+import ./overrun_laws { overruns_are_lawful }
+import ./widening {
+  a_curve_stays_under_a_wider_ceiling, is_wider, wider_allowances_make_a_wider_ceiling,
+}
 
 pub proof fn a_box_holds_its_sample(sample: Sample, tolerance: Tolerance) {
   require is_in_range(sample.time), is_in_range(sample.value), tolerance.is_valid()
@@ -73,4 +76,29 @@ pub proof fn widening_widens_both_ceilings(narrow: Tube, wide: Tube) {
     wide.mirrored_lower,
     large,
   )
+}
+
+// This rests on the two laws in overrun_laws.stet, which are only tested.
+pub proof fn widening_never_turns_a_pass_into_a_failure(
+  narrow: Tube,
+  wide: Tube,
+  recording: Curve,
+) {
+  require overruns_are_lawful(), is_widened(wide, narrow)
+
+  claim if narrow.check(recording) returns before
+      and before.passes()
+      and wide.check(recording) returns after {
+    after.passes()
+  }
+
+  widening_widens_both_ceilings(narrow, wide)
+  if narrow.holds(recording) {
+    a_curve_stays_under_a_wider_ceiling(recording.samples, narrow.upper, wide.upper)
+    a_curve_stays_under_a_wider_ceiling(
+      upside_down(recording.samples),
+      narrow.mirrored_lower,
+      wide.mirrored_lower,
+    )
+  }
 }
