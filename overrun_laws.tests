@@ -1,4 +1,3 @@
-import arrays
 import random
 import ./curve { Sample }
 
@@ -95,7 +94,8 @@ test "the laws hold where huge and tiny numbers are mixed" (seed: Int) {
     times = List.filled_by(3, _ => any_number(edit rng)).sorted()
     span = Span { start: times[0], end: times[2] }
     signal = any_line_over(edit rng, span)
-    lines = arrays.map([span; 3], each => any_line_over(edit rng, each))
+    var lines = [signal; 3]
+    for edit line in lines { line = any_line_over(edit rng, span) }
     expect can_compare(signal, lines, span)
     expect joining_keeps_it_clear(signal, lines, span, times[1])
     expect raising_keeps_it_clear(signal, lines, span, lines, Span { ..span, end: times[1] })
