@@ -16,6 +16,11 @@ test "an excursion that starts before a shorter one hands that time over, and do
     == [Excursion { ..excursion(:below, 4, 6), deepest_at: 5 }, excursion(:above, 6, 20)]
 }
 
+test "an excursion that ends after a shorter one still comes first, and keeps its time" {
+  expect put_in_order([excursion(:below, 18, 19), excursion(:above, 0, 20)])
+    == [excursion(:above, 0, 20), excursion(:below, 20, 20)]
+}
+
 fn straight(start: Sample, end: Sample) -> Curve { Curve.new([start, end]) }
 
 // The fainter the angle, the farther rounding moves a crossing. About one in a hundred overlaps.

@@ -46,6 +46,12 @@ test "a jump out and back is an excursion of one instant" {
     == [Excursion { side: :above, start: 5, end: 5, depth: 3, deepest_at: 5 }]
 }
 
+test "of two excursions at one instant, the one above comes first" {
+  spikes = curve_of([(0, 0), (5, 0), (5, -4), (5, 4), (5, 0), (10, 0)])
+  excursions = tube_of(flat, time: 1, value: 1).check(spikes).excursions
+  expect excursions.map(each => each.side) == [:above, :below]
+}
+
 test "a jump that comes too early is outside until the tube opens" {
   tube = tube_of([(0, 0), (5, 0), (5, 4), (10, 4)], time: 1, value: 0)
   expect tube.check(curve_of([(0, 0), (4, 0), (4, 4), (10, 4)])).passes()
