@@ -134,6 +134,7 @@ pub fn Ceiling.new(reference: Curve, tolerance: Tolerance) -> Ceiling {
   require tolerance.is_valid(), not reference.samples.is_empty()
 
   claim result.is_over(reference.samples, tolerance)
+  claim never panics
 
   tops = reference.samples.map(sample => top_of(sample, tolerance))
   last_time = reference.samples[tops.size - 1].time
@@ -144,7 +145,7 @@ pub fn Ceiling.new(reference: Curve, tolerance: Tolerance) -> Ceiling {
   var contenders = Deque<Top>()
   loop {
     invariant time <= last_time and 0 <= begun <= tops.size and 0 <= ended <= tops.size
-    invariant tops[0].early <= time
+    invariant any top in tops { top.early <= time <= top.late }
     invariant (if pieces.size > 0 { pieces[0].start } else { time }) == reference.samples[0].time
     invariant are_rising(pieces) and every piece in pieces { piece.start < time }
     invariant every piece in pieces { piece.fits(tops) }
@@ -175,6 +176,7 @@ pub fn Ceiling.new(reference: Curve, tolerance: Tolerance) -> Ceiling {
       begun += 1
     }
 
+    prove every top in tops[begun..] { time < top.early }
     peak_at_start = contenders.first()?.value else panic("every piece starts on a box")
     while tops.get(ended) is some(top) and top.late <= time {
       invariant 0 <= ended <= tops.size and every each in tops[..ended] { each.late <= time }
@@ -196,8 +198,12 @@ pub fn Ceiling.new(reference: Curve, tolerance: Tolerance) -> Ceiling {
     pieces.push(piece)
     if time == last_time { return Ceiling { tops, pieces } }
 
+    prove last_time <= tops[tops.size - 1].late
     time = min(last_time, tops[ended].late)
     if tops.get(begun) is some(top) { time = min(time, top.early) }
+    prove tops[ended].early <= time <= tops[ended].late
+      or tops[tops.size - 1].early <= time
+      or (begun < tops.size and tops[begun].early == time)
   }
 }
 

@@ -1,6 +1,6 @@
 // Tries the package's promises on numbers that round, from the tiniest to the largest allowed.
 
-import curvetube { Curve, Sample, Tolerance, Tube }
+import curvetube { Curve, Sample, Step, Tolerance, Tube }
 import random
 import ./helpers { curve_of, tube_of }
 
@@ -101,6 +101,18 @@ test "halfway between two excursions, the recording is in the band" (seed: Int) 
       and tube.band_at(time) is some(band)
       and band.low <= actual <= band.high
   }
+}
+
+test "a step between samples is measured, however small or large the numbers are" (seed: Int) {
+  var rng = random.new(seed)
+  second = each(1e-320, 1.0, 1e300)
+  volt = each(1e-320, 1.0, 1e300)
+  curve = random_curve(edit rng, second, volt)
+  start = rng.float() * second / 4
+  step = Step { start, end: start + second / 2, from: -volt, to: rng.float() * volt }
+  report = Tube.new(curve, Tolerance { time: 0, value: 0 }, [step]).check(curve).steps[0]
+  expect report.recording == report.reference
+  if report.reference.rise_time is some(time) { expect 0 <= time <= step.end - step.start }
 }
 
 test "the largest numbers don't overflow" {
