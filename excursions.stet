@@ -108,7 +108,6 @@ fn without_overlaps(found: [Excursion]) -> List<Excursion> {
   var ordered = List<Excursion>()
   for i, next in found {
     invariant ordered.size == i and are_in_order(ordered)
-    invariant every j in 0..i { found[j].end <= ordered[j].end <= ordered[i - 1].end }
     invariant if i > 0 {
       any j in 0..i { ordered[i - 1].end == found[j].end }
     }
@@ -120,19 +119,10 @@ fn without_overlaps(found: [Excursion]) -> List<Excursion> {
     }
 
     invariant every j in 0..i {
-      every time: F64 {
-        if found[j].has(time) {
-          any kept in ordered { kept.has(time) }
-        }
-      }
-    }
-
-    invariant every j in 0..i {
       if is_in_place(found, j) { ordered[j].has_times_of(found[j]) }
     }
 
     start = max(starts[i], ordered.last()?.end else starts[i])
-    prove if is_in_place(found, i) { starts[i] == next.start and start == next.start }
     end = max(next.end, start)
     ordered.push(Excursion { ..next, start, end, deepest_at: max(next.deepest_at, start) })
   }

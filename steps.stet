@@ -130,8 +130,6 @@ fn samples_during(curve: Curve, step: Step) -> List<Sample> {
     filter_none(before, sample => step.has(sample))
     filter_all(during, sample => step.has(sample))
     filter_none(after, sample => step.has(sample))
-    filter_join(before, during, sample => step.has(sample))
-    filter_join(before + during, after, sample => step.has(sample))
   }
 
   [arrival(curve, step.start)] + samples[first..last] + [arrival(curve, step.end)]
@@ -191,7 +189,6 @@ proof fn the_peak_overshoots_most(peak: Sample, samples: [Sample], step: Step) {
     step.share_past(sample.value) <= step.share_past(peak.value)
   } by {
     differences_are_finite(step.to, sample.value)
-    cases step.from < step.to
   }
 }
 

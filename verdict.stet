@@ -64,10 +64,6 @@ pub proof fn samples_in_their_boxes_stay_under(ceiling: Ceiling, samples: [Sampl
         and stretch_is_clear(ceiling, index, samples, i)
     }
   } by {
-    if ceiling.has_in_piece(index, samples[i].time) {
-      a_ceiling_is_over_each_box(ceiling, index, i, samples[i])
-    }
-
     if i > 0 {
       spec time = max(samples[i - 1].time, ceiling.pieces[index].start)
       if time < samples[i].time and ceiling.has_in_piece(index, time) {

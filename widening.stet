@@ -144,9 +144,6 @@ proof fn join(signal: Line, lines: Lines, span: Span, middle: F64) {
   require is_clear(signal, lines, Span { start: middle, end: span.end })
 
   claim is_clear(signal, lines, span)
-
-  prove joining_keeps_it_clear(signal, lines, span, middle) returns _
-    and joining_keeps_it_clear(signal, lines, span, middle)
 }
 
 spec fn stays_under_narrower(samples: [Sample], narrow: Ceiling, wide: Ceiling) -> Bool {

@@ -48,10 +48,6 @@ pub proof fn a_ceiling_is_over_each_box(ceiling: Ceiling, index: Int, i: Int, po
   claim if point.time < ceiling.tops[i].late {
     is_plainly_clear(Line.level(point.value), ceiling.lines_along(piece))
   }
-
-  prove piece.fits(ceiling.tops)
-  prove ceiling.tops[i].early <= piece.start
-  prove Line.level(point.value).is_plainly_under(ceiling.lines_at(piece, point.time)[0])
 }
 
 // A line that rises is under the next box once that has begun, and until then, under the line
@@ -70,17 +66,6 @@ pub proof fn a_ceiling_is_over_lines_between_boxes(
   spec piece = ceiling.pieces[index]
   claim is_plainly_clear(line, ceiling.lines_along(piece))
   claim is_plainly_clear(line, ceiling.lines_at(piece, time))
-
-  prove piece.fits(ceiling.tops)
-  prove piece.begun >= i and piece.ended <= i
-  spec which = if line.start.value < line.end.value {
-    if piece.begun == i { 1 } else { 0 }
-  } else {
-    if piece.ended == i { 2 } else { 0 }
-  }
-
-  prove line.is_plainly_under(ceiling.lines_along(piece)[which])
-  prove line.is_plainly_under(ceiling.lines_at(piece, time)[which])
 }
 
 pub proof fn a_ceiling_is_made_of_edges(ceiling: Ceiling, index: Int, time: F64) {
