@@ -61,21 +61,45 @@ Times and values are F64s, in any units that you like.
 | `peak`, `overshoot` | The farthest point in the step's direction, and how far that is past `to`. An overshoot of 0.25 is a quarter of the step's height. |
 | `settling_time` | From `start` until the signal stays within 2% of the step's height of `to` (`settling_band`). It's none if the signal is outside that band at `end`. |
 
-**Rounding.** A sample's time and value, plus or minus the allowances, are rounded to F64s. So 0.8 is just outside 0.7 ± 0.1, because `0.7 + 0.1 < 0.8` in floats: if your readings come in steps of 0.1, allow 0.15. From there on, inside or outside is decided exactly, and only the reported times and depths are rounded.
+**Rounding.** A sample's time and value, plus or minus the allowances, are rounded to F64s. So 0.8 is just outside 0.7 ± 0.1, because `0.7 + 0.1 < 0.8` in floats: if your readings come in steps of 0.1, allow 0.15. From there on, inside or outside is decided exactly, and only the reported times and depths are rounded. Where a recording crosses an edge at a very faint angle, that can move the time by up to a millionth of the interval between its samples, and by more if the values are so tiny that their differences are under 1e-308.
 
 **Speed.** Time and memory grow with the number of samples, however wide the tube is. A million samples in each curve take about half a second, or two seconds with half a million excursions. The worst case is a recording that runs exactly along a sloping edge of the tube between different samples, which takes about 20 seconds.
 
 ## What's proved
 
-- Excursions are listed in time order, and none starts before an earlier one ends. Where rounding would make two overlap, the later one is trimmed.
-- Any time in the reference that the recording doesn't cover is reported as missing, and that recording doesn't pass. No time inside a missing span was recorded.
-- A step is measured exactly when the curve covers it. No sample from its start until just before its end is past the reported peak, or outside the band after the settling time.
-- The box that the allowances make around a sample holds that sample, and widening an allowance never shrinks it.
-- A curve is accepted exactly when its numbers are in range and its times are in order.
+These hold for every call that returns.
+
+- **A curve passes against itself,** with any allowances. More generally, a recording has no excursion if it has as many samples as the reference, and each is within both allowances of the matching one.
+- **Widening an allowance never turns a pass into a failure,** given two laws that are only tested (see below). It's proved without them that each line of the narrower tube's edge has one of the wider tube's that's at least as far out.
+- **A sample that's outside the tube fails.** Its time is in an excursion, and the report has an excursion on its side.
+- **Nothing is skipped.** A report has no excursion exactly when every sample, and every line between two, is found to be inside each piece of the tube that it shares time with. Those pieces are the edges of what the allowances sweep along the reference.
+- **Excursions are in time order,** and none starts before an earlier one ends. Where rounding would make two overlap, they're trimmed to meet. That loses no time and no excursion, and changes no side or depth.
+- **Time in the reference that the recording doesn't cover is reported as missing,** and that recording doesn't pass. No time inside a missing span was recorded.
+- **Each marked step is reported,** in order, and is measured on the recording exactly when that covers it. For both curves, counting the step's samples and the signal at its start and end:
+  - The peak is one of those points, and none is past it.
+  - The overshoot is the largest that any of them has, and is 0 only if none is past `to`.
+  - The settling time falls between the last one outside the band and the next. It's 0 if there's no such point, and none exactly when the signal ends outside.
+- A curve is accepted exactly when its numbers are in range and its times are in order, and a tube exactly when its reference, allowances and steps are valid.
+
+### Where the proofs stop
+
+The prover can follow comparisons of floats, but not the exact arithmetic that says which side of a slope a point is on. So these parts are only tested:
+
+- "Outside" a sloping edge means that `Line.gap_over` says so, and "found to be inside" means that `find_overrun` does. For a sample against a level edge, no such trust is needed.
+- The proof about widening assumes two laws of `find_overrun`, in overrun_laws.stet. A signal that's clear of some lines is clear of higher ones, and one that's clear before and after some time is clear throughout.
+- That one line is "at least as far out" as another is judged from their ends, by `Line.is_plainly_under`, which `find_overrun` also trusts.
+- The signal's value where a step starts or ends between two samples is whatever `Line.nearest_value_at` returns.
+
+The claims are on `Tube.new` and `Tube.check` in curvetube.stet, and in proved.stet.
 
 ## What's only tested
 
-- That the excursions, their depths and the tube's edges are right. They're compared with a slow model in exact fractions, on random curves with many jumps and ties, in units from about 1e-270 to 1e271.
-- That a curve passes against itself, and that widening never turns a pass into a failure. Both rest on the proofs about boxes, but the rest of the way is tested, on random curves. Widening is tried one float at a time around the allowance where the verdict turns.
-- The values of rise time, overshoot and settling time, against cases worked by hand and the textbook's first- and second-order systems.
-- That no call panics. Indexes are checked at run time, as is that each excursion has a depth above zero.
+- That an excursion's start, end, `depth` and `deepest_at` are right, that one between samples is found, and that each is a single unbroken stretch. They're compared with a slow model in exact fractions, on random curves with many jumps, ties and near misses, in units from about 1e-270 to 1e271. The edges that `band_at` returns are compared with it too.
+- That trimming an overlap moves a time by less than a millionth of the interval between two samples.
+- The two laws, on lines that nearly touch, and on numbers from 5e-324 to 2e300.
+- The rise time, the exact moment of settling between two samples, and which of two equal peaks is reported. All of a step's measures are compared with an exact model on random curves, and with the textbook's first- and second-order systems.
+- That no call panics or runs forever. Only the building of a tube's edges is proved not to panic.
+
+## What's checked at run time
+
+Indexes are checked on every call. So is that each excursion has a depth above zero, with `deepest_at` between its start and end, and that a step's value between two samples lies between theirs. A failure of any of these would be a panic.
