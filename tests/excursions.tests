@@ -40,6 +40,12 @@ test "an excursion that's equally deep twice gives the first time" {
     == [Excursion { side: :above, start: 0.5, end: 9, depth: 3, deepest_at: 2 }]
 }
 
+test "a huge value nearby, as loggers write for a bad reading, doesn't change a depth" {
+  tube = tube_of([(0, 0), (1, -1e20), (2, 5), (4, 5)], time: 1, value: 0)
+  expect tube.check(curve_of([(0, 0), (1, 3), (2, 5), (4, 5)])).excursions
+    == [Excursion { side: :above, start: 0, end: 1, depth: 3, deepest_at: 1 }]
+}
+
 test "a jump out and back is an excursion of one instant" {
   spike = curve_of([(0, 0), (5, 0), (5, 4), (5, 0), (10, 0)])
   expect tube_of(flat, time: 1, value: 1).check(spike).excursions
