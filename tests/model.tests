@@ -30,9 +30,12 @@ fn Stray.depth(self) -> Fraction {
 // How far a reported time or depth may be from the true one.
 data Margin { time: F64, depth: F64 }
 
+// Whatever the margin is, even the shallowest depth has to be right to five digits.
+fn Stray.depth_margin(self, margin: Margin) -> F64 { min(margin.depth, 1e-5 * @depth().float()) }
+
 // A stray can be at its deepest more than once, or all along a probe.
 fn Stray.is_deepest_near(self, time: F64, margin: Margin) -> Bool {
-  enough = @depth().float() - margin.depth
+  enough = @depth().float() - @depth_margin(margin)
   @probes.any(probe => {
     (start, end) = (probe.start.float(), probe.end.float())
     (first, last) = (probe.first.float(), probe.last.float())
@@ -167,7 +170,8 @@ fn expect_agreement(case: Case, second: F64, volt: F64, margin: Margin) {
     for i, excursion in found {
       expect (excursion.start / second).is_near(expected[i].start().float(), margin.time)
       expect (excursion.end / second).is_near(expected[i].end().float(), margin.time)
-      expect (excursion.depth / volt).is_near(expected[i].depth().float(), margin.depth)
+      depth = expected[i].depth().float()
+      expect (excursion.depth / volt).is_near(depth, expected[i].depth_margin(margin))
       expect expected[i].is_deepest_near(excursion.deepest_at / second, margin)
     }
   }
@@ -180,6 +184,27 @@ test "excursions agree with the model, in any units" (seed: Int) {
     second = units()[rng.below(4)]
     volt = units()[rng.below(4)]
     expect_agreement(case, second, volt, Margin { time: 1e-12, depth: 1e-12 })
+  }
+}
+
+// An F64 still holds each of these values exactly, with or without the allowance.
+fn with_spikes(edit rng: random.Rng, points: [Point]) -> List<Point> {
+  points.map(point => {
+    if rng.chance(0.3) {
+      Point { ..point, value: point.value * (1 << rng.between(30, 50)) }
+    } else {
+      point
+    }
+  })
+}
+
+test "excursions agree with the model where huge values are mixed with small ones" (seed: Int) {
+  var rng = random.new(seed)
+  for _ in 0..10 {
+    var case = random_case(edit rng)
+    case.reference = with_spikes(edit rng, case.reference)
+    if rng.chance(0.3) { case.actual = with_spikes(edit rng, case.actual) }
+    expect_agreement(case, 1, 1, Margin { time: 1e-5, depth: F64.infinity() })
   }
 }
 
