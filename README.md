@@ -61,7 +61,7 @@ Times and values are F64s, in any units that you like.
 | `peak`, `overshoot` | The farthest point in the step's direction, and how far that is past `to`. An overshoot of 0.25 is a quarter of the step's height. |
 | `settling_time` | From `start` until the signal stays within 2% of the step's height of `to` (`settling_band`). It's none if the signal is outside that band at `end`. |
 
-**Rounding.** A sample's time and value, plus or minus the allowances, are rounded to F64s. So 0.8 is just outside 0.7 ± 0.1, because `0.7 + 0.1 < 0.8` in floats: if your readings come in steps of 0.1, allow 0.15. From there on, inside or outside is decided exactly, and only the reported times and depths are rounded. Where a recording crosses an edge at a very faint angle, that can move the time by up to a millionth of the interval between its samples, and by more if the values are so tiny that their differences are under 1e-308.
+**Rounding.** A sample's time and value, plus or minus the allowances, are rounded to F64s. So 0.8 is just outside 0.7 ± 0.1, because `0.7 + 0.1 < 0.8` in floats: if your readings come in steps of 0.1, allow 0.15. From there on, inside or outside is decided exactly, and only the reported times and depths are rounded. A depth of 1e-308 or more is right to at least five digits, however large the values around it are. Where a recording crosses an edge at a very faint angle, that can move the time by up to a millionth of the interval between its samples, and by more if the values are so tiny that their differences are under 1e-308.
 
 **Speed.** Time and memory grow with the number of samples, however wide the tube is. A million samples in each curve take about half a second, or two seconds with half a million excursions. The worst case is a recording that runs exactly along a sloping edge of the tube between different samples, which takes about 20 seconds.
 
@@ -94,7 +94,7 @@ The claims are on `Tube.new` and `Tube.check` in curvetube.stet, and in proved.s
 
 ## What's only tested
 
-- That an excursion's start, end, `depth` and `deepest_at` are right, that one between samples is found, and that each is a single unbroken stretch. They're compared with a slow model in exact fractions, on random curves with many jumps, ties and near misses, in units from about 1e-270 to 1e271. The edges that `band_at` returns are compared with it too.
+- That an excursion's start, end, `depth` and `deepest_at` are right, that one between samples is found, and that each is a single unbroken stretch. They're compared with a slow model in exact fractions, on random curves with many jumps, ties, near misses and huge spikes, in units from about 1e-270 to 1e271. The edges that `band_at` returns are compared with it too.
 - That trimming an overlap moves a time by less than a millionth of the interval between two samples.
 - The two laws, on lines that nearly touch, and on numbers from 5e-324 to 2e300.
 - The rise time, the exact moment of settling between two samples, and which of two equal peaks is reported. All of a step's measures are compared with an exact model on random curves, and with the textbook's first- and second-order systems.

@@ -2,8 +2,7 @@
 
 import ./ceiling { Lines }
 import ./curve { Sample, Span }
-import ./exact { least_positive }
-import ./line { Line, interpolate }
+import ./line { Line, interpolate, is_trusted }
 
 // A stretch of time above the ceiling, and the first place where it's farthest above.
 pub data Overrun { start: F64, end: F64, depth: F64, deepest_at: F64 } where start <= end
@@ -57,16 +56,15 @@ pub fn find_overrun(signal: Line, lines: Lines, span: Span) -> Overrun? {
     }
   }
 
-  // In an overrun that's thinner than rounding, the end can come out before the start, and the
-  // depth as zero or less.
+  // In an overrun that's thinner than rounding, the end can come out before the start.
   start = interpolate(span.start, span.end, opens)
   end = max(start, interpolate(span.start, span.end, closes))
-  deepest = deepest_share(gaps)
+  deepest = find_deepest(signal, gaps, span)
   Overrun {
     start,
     end,
-    depth: max(depth_at(gaps, deepest), least_positive),
-    deepest_at: interpolate(span.start, span.end, deepest).clamp(start, end),
+    depth: deepest.depth,
+    deepest_at: interpolate(span.start, span.end, deepest.share).clamp(start, end),
   }
 }
 
@@ -83,21 +81,56 @@ fn opens_first(signal: Line, opening: Line, closing: Line, span: Span) -> Bool {
   product.sub(rival).sign() > 0
 }
 
-fn depth_at(gaps: [Gap; 3], share: F64) -> F64 {
-  min(gaps[0].at(share), min(gaps[1].at(share), gaps[2].at(share)))
+// How far the signal is above the ceiling, at some share of the span.
+data Sounding { share: F64, depth: F64 }
+
+fn sounding_at(gaps: [Gap; 3], share: F64) -> Sounding {
+  Sounding { share, depth: min(gaps[0].at(share), min(gaps[1].at(share), gaps[2].at(share))) }
 }
 
 // The depth is greatest at an end of the span, or where two of the lines cross.
-fn deepest_share(gaps: [Gap; 3]) -> F64 {
-  var deepest = if depth_at(gaps, 1) > depth_at(gaps, 0) { 1.0 } else { 0.0 }
+fn find_deepest(signal: Line, gaps: [Gap; 3], span: Span) -> Sounding {
+  var deepest = deeper_of(sounding_at(gaps, 0), sounding_at(gaps, 1))
   for (i, j) in [(0, 1), (0, 2), (1, 2)] {
     first = gaps[i].first - gaps[j].first
     last = gaps[i].last - gaps[j].last
     if first.sign() * last.sign() >= 0 { continue }
 
+    // Beside a tall line, rounding can move a gap by more than the whole depth.
     share = share_at_zero(first, last)
-    if (depth_at(gaps, share), -share) > (depth_at(gaps, deepest), -deepest) { deepest = share }
+    terms = signal.height() + gaps.sum(gap => gap.line.height())
+    sounding = if gaps.all(gap => is_trusted(gap.at(share), terms)) {
+      sounding_at(gaps, share)
+    } else {
+      exact_sounding(signal, gaps, gaps[i].line, gaps[j].line, span) else continue
+    }
+
+    deepest = deeper_of(deepest, sounding)
   }
 
   deepest
+}
+
+// Of two that are equally deep, this returns the earlier.
+fn deeper_of(one: Sounding, other: Sounding) -> Sounding {
+  if (other.depth, -other.share) > (one.depth, -one.share) { other } else { one }
+}
+
+// Returns the sounding where two lines cross, or none if they only seemed to because of rounding.
+fn exact_sounding(signal: Line, gaps: [Gap; 3], one: Line, other: Line, span: Span) -> Sounding? {
+  first = one.scaled_gap_over(other, span.start)
+  last = one.scaled_gap_over(other, span.end)
+  if first.sign() * last.sign() >= 0 { return none }
+
+  // The crossing is at the share first / change, so each gap there is a weighted mean of its ends.
+  change = first.sub(last)
+  var depth = F64.infinity()
+  for gap in gaps {
+    at_start = signal.scaled_gap_over(gap.line, span.start)
+    at_end = signal.scaled_gap_over(gap.line, span.end)
+    scale = change.mul(signal.exact_duration()).mul(gap.line.exact_duration())
+    depth = min(depth, at_end.mul(first).sub(at_start.mul(last)).divide_to_float(scale))
+  }
+
+  Sounding { share: first.divide_to_float(change), depth }
 }

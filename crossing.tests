@@ -34,3 +34,24 @@ test "an overrun with a flat bottom is deepest where that begins" {
   lines = [Line.level(1), across(2, -2), across(-2, 2)]
   expect find_overrun(Line.level(3), lines, span)?.deepest_at == 1
 }
+
+fn through_zero_at(time: F64, slope: F64) -> Line {
+  Line {
+    start: Sample { time: -1, value: (-1 - time) * slope },
+    end: Sample { time: 5, value: (5 - time) * slope },
+  }
+}
+
+// Rounding moves the notch's bottom to where the level line is above the signal.
+test "an overrun in the faintest of notches has a depth, with a third line beside it" {
+  (time, slope) =
+    each((2.5502475403137703, -1.5894324867950336), (2.479397098648951, 1.3652698269550536))
+  angle = F64(1).ldexp(-26)
+  lines = [
+    Line.level(0),
+    through_zero_at(time, slope + angle),
+    through_zero_at(time, slope - angle),
+  ]
+  expect find_overrun(through_zero_at(time, slope), lines, span) is some(overrun)
+    and 0 < overrun.depth < 1e-15
+}

@@ -10,6 +10,11 @@ import ./exact { Exact }
 // by about 1e-15 of its terms, so one that's trusted has the right sign and at least five digits.
 const least_trusted_share = 1e-9
 
+// `terms` is the total size of the numbers that the gap was worked out from.
+pub fn is_trusted(gap: F64, terms: F64) -> Bool {
+  gap.abs() > terms * least_trusted_share + F64.smallest_normal()
+}
+
 // A line can be read at any time from its start to its end, and a level one at any time at all.
 pub data Line { start: Sample, end: Sample } where start.time < end.time
 
@@ -38,8 +43,7 @@ pub fn Line.gap_over(self, other: Line, time: F64) -> F64 {
 
   offset = @start.value - other.start.value
   gap = offset + (@climb_at(time) - other.climb_at(time))
-  terms = offset.abs() + @rise().abs() + other.rise().abs()
-  if gap.abs() > terms * least_trusted_share + F64.smallest_normal() { return gap }
+  if is_trusted(gap, offset.abs() + @height() + other.height()) { return gap }
 
   @scaled_gap_over(other, time).divide_to_float(@exact_duration().mul(other.exact_duration()))
 }
@@ -93,6 +97,7 @@ fn Line.unrounded_value_at(self, time: F64) -> F64? {
 
 pub fn Line.lowest(self) -> F64 { min(@start.value, @end.value) }
 pub fn Line.highest(self) -> F64 { max(@start.value, @end.value) }
+pub fn Line.height(self) -> F64 { @rise().abs() }
 fn Line.is_level(self) -> Bool { @start.value == @end.value }
 fn Line.rise(self) -> F64 { @end.value - @start.value }
 fn Line.share_at(self, time: F64) -> F64 { (time - @start.time) / (@end.time - @start.time) }
@@ -101,7 +106,7 @@ fn Line.climb_at(self, time: F64) -> F64 {
   if @is_level() { 0 } else { @rise() * @share_at(time) }
 }
 
-fn Line.exact_duration(self) -> Exact { Exact(@end.time).sub(Exact(@start.time)) }
+pub fn Line.exact_duration(self) -> Exact { Exact(@end.time).sub(Exact(@start.time)) }
 
 // Returns the exact value times the line's duration.
 fn Line.scaled_value_at(self, time: F64) -> Exact {
