@@ -74,6 +74,15 @@ test "an overshoot that's too small a share for an F64 is still above zero" {
   expect response_of(barely, Step { ..up, from: -1e30, to: 0 })?.overshoot == least_positive
 }
 
+test "a step that's timed in microseconds since 1970 has the same rise and settling times" {
+  now = 1_800_000_000_000_000.0
+  step = Step { ..up, start: now, end: now + 5 }
+  response =
+    response_of([(now, 0), (now + 1, 0), (now + 2, 120), (now + 3, 100), (now + 5, 100)], step)
+  expect response?.rise_time is some(time) and time.is_near(2.0 / 3.0, 1e-12)
+  expect response?.settling_time is some(time) and time.is_near(2.9, 1e-12)
+}
+
 test "the levels and the band can be chosen" {
   step = Step { ..up, rise_from: 0, rise_to: 1, settling_band: 0.25 }
   response = response_of([(10, 0), (30, 100), (50, 100)], step)
