@@ -110,30 +110,49 @@ fn random_mark(edit rng: random.Rng, first: Int, last: Int) -> Mark {
   }
 }
 
+fn random_points_after(edit rng: random.Rng, origin: Int) -> List<Point> {
+  random_points(edit rng).map(point => Point { ..point, time: origin + point.time })
+}
+
+// Draws two curves whose clock starts at `origin`, and three steps.
+fn expect_agreement(edit rng: random.Rng, origin: Int, second: F64, volt: F64) {
+  reference = random_points_after(edit rng, origin)
+  actual = random_points_after(edit rng, origin)
+  (first, last) = (reference[0].time, reference[reference.size - 1].time)
+  if first == last { return }
+
+  marks = List.filled_by(3, _ => random_mark(edit rng, first, last))
+  steps = marks.map(mark => mark.in_units(second, volt))
+  tolerance = Tolerance { time: 0, value: 0 }
+  tube = Tube.new(curve_of(scaled(reference, second, volt)), tolerance, steps)
+  reports = tube.check(curve_of(scaled(actual, second, volt))).steps
+  expect reports.map(report => report.step) == steps
+
+  for i, mark in marks {
+    mark.expect_measured(reports[i].reference, reference, second, volt)
+    is_recorded = actual[0].time <= mark.start and mark.end <= actual[actual.size - 1].time
+    expect (reports[i].recording is not none) == is_recorded
+    if reports[i].recording is some(response) {
+      mark.expect_measured(response, actual, second, volt)
+    }
+  }
+}
+
 test "steps agree with the model, in any units" (seed: Int) {
   var rng = random.new(seed)
   for _ in 0..20 {
-    reference = random_points(edit rng)
-    actual = random_points(edit rng)
-    (first, last) = (reference[0].time, reference[reference.size - 1].time)
-    if first == last { continue }
-
     second = units()[rng.below(4)]
     volt = units()[rng.below(4)]
-    marks = List.filled_by(3, _ => random_mark(edit rng, first, last))
-    steps = marks.map(mark => mark.in_units(second, volt))
-    tolerance = Tolerance { time: 0, value: 0 }
-    tube = Tube.new(curve_of(scaled(reference, second, volt)), tolerance, steps)
-    reports = tube.check(curve_of(scaled(actual, second, volt))).steps
-    expect reports.map(report => report.step) == steps
+    expect_agreement(edit rng, 0, second, volt)
+  }
+}
 
-    for i, mark in marks {
-      mark.expect_measured(reports[i].reference, reference, second, volt)
-      is_recorded = actual[0].time <= mark.start and mark.end <= actual[actual.size - 1].time
-      expect (reports[i].recording is not none) == is_recorded
-      if reports[i].recording is some(response) {
-        mark.expect_measured(response, actual, second, volt)
-      }
-    }
+// An F64 holds each sample's time exactly, but has few digits left for the times in between.
+test "steps agree with the model, whenever the clock started" (seed: Int) {
+  var rng = random.new(seed)
+  for _ in 0..10 {
+    reach = 1 << rng.between(20, 52)
+    origin = rng.between(-reach, reach)
+    expect_agreement(edit rng, origin, 1, 1)
   }
 }
