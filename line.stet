@@ -3,7 +3,7 @@
 // Rounding must never decide which of two lines is higher, or a curve could fail against itself, or
 // fail only once its tube was wider. So every sign here is exact, though sizes are rounded.
 
-import ./curve { Sample, differences_are_finite, is_in_range }
+import ./curve { Sample }
 import ./exact { Exact }
 
 // A gap that's smaller than this share of its terms is worked out exactly. Rounding can move a gap
@@ -80,11 +80,10 @@ pub fn Line.scaled_gap_over(self, other: Line, time: F64) -> Exact {
 // rounding can't take it past either.
 pub fn interpolate(from: F64, to: F64, share: F64) -> F64 {
   claim not (result < min(from, to)) and not (result > max(from, to))
-  claim if is_in_range(from) and is_in_range(to) and share.is_finite() {
+  claim if (to - from).is_finite() and share.is_finite() {
     min(from, to) <= result <= max(from, to)
   }
 
-  proof differences_are_finite(from, to)
   if share == 1 { return to }
   (from + (to - from) * share).clamp(min(from, to), max(from, to))
 }

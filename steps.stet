@@ -193,21 +193,22 @@ proof fn the_peak_overshoots_most(peak: Sample, samples: [Sample], step: Step) {
 }
 
 fn rise_time(samples: [Sample], step: Step) -> F64? {
-  start = try first_reached_at(samples, step, step.rise_from)
-  end = try first_reached_at(samples, step, step.rise_to)
+  start = try time_to_reach(samples, step, step.rise_from)
+  end = try time_to_reach(samples, step, step.rise_to)
   end - start
 }
 
 // Returns none if the signal never reaches that share of the step, or passed it before the start.
-fn first_reached_at(samples: [Sample], step: Step, share: F64) -> F64? {
+fn time_to_reach(samples: [Sample], step: Step, share: F64) -> F64? {
   level = interpolate(step.from, step.to, share)
   index = try samples.find_where(sample => not step.is_past(level, sample.value))
-  if samples[index].value == level { return samples[index].time }
-  time_at_level(try samples.get(index - 1), samples[index], level)
+  if samples[index].value == level { return samples[index].time - step.start }
+  time_to_level(step.start, try samples.get(index - 1), samples[index], level)
 }
 
 fn settling_time(samples: [Sample], step: Step) -> F64? {
   proved require is_valid(samples), step.is_valid(), is_in_range(step.start)
+  proved require every sample in samples { step.start <= sample.time }
 
   claim is_settling_time(result, samples, step)
 
@@ -217,17 +218,23 @@ fn settling_time(samples: [Sample], step: Step) -> F64? {
   index = samples.find_last_where(sample => not (low <= sample.value <= high)) else return 0
   outside = samples[index]
   edge = if outside.value < low { low } else { high }
-  time_at_level(outside, try samples.get(index + 1), edge) - step.start
+  time_to_level(step.start, outside, try samples.get(index + 1), edge)
 }
 
-// Returns when the line between two samples passes a level that lies between their values.
-fn time_at_level(before: Sample, after: Sample, level: F64) -> F64 {
+// Returns how long after `start` the line between two samples passes a level between their values.
+// `start` is subtracted first, since a large clock has few digits left for a time between samples.
+fn time_to_level(start: F64, before: Sample, after: Sample, level: F64) -> F64 {
   claim if is_valid([before, after])
+      and is_in_range(start)
+      and start <= before.time
       and (before.value < level <= after.value or after.value <= level < before.value) {
-    before.time <= result <= after.time
+    before.time - start <= result <= after.time - start
   }
 
   proof differences_are_finite(before.value, after.value)
   proof differences_are_finite(before.value, level)
-  interpolate(before.time, after.time, (level - before.value) / (after.value - before.value))
+  proof differences_are_finite(start, before.time)
+  proof differences_are_finite(start, after.time)
+  share = (level - before.value) / (after.value - before.value)
+  interpolate(before.time - start, after.time - start, share)
 }
