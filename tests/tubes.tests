@@ -1,5 +1,5 @@
 import curvetube { Band }
-import ./helpers { tube_of }
+import ./helpers { curve_of, tube_of }
 
 test "the time allowance opens the tube along an edge" {
   tube = tube_of([(0, 0), (4, 0), (6, 8), (10, 8)], time: 1, value: 0.5)
@@ -20,6 +20,12 @@ test "at a jump, the tube takes in every value on the way" {
   tube = tube_of([(0, 1), (5, 1), (5, 7), (5, 3), (9, 3)], time: 0, value: 0)
   expect tube.band_at(5) == Band { low: 1, high: 7 }
   expect tube.band_at(5.001) == Band { low: 3, high: 3 }
+}
+
+test "a sample that passes on the tube's edge is in the band" {
+  tube = tube_of([(0, 0), (147, 147)], time: 0, value: 0)
+  expect tube.check(curve_of([(0, 0), (10, 10), (147, 147)])).passes()
+  expect tube.band_at(10) == Band { low: 10, high: 10 }
 }
 
 test "the tube ends where the reference does" {
