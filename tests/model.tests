@@ -270,7 +270,7 @@ test "the tube's edges agree with the model" (seed: Int) {
   for quarter in 4 * case.reference[0].time..=4 * case.reference[case.reference.size - 1].time {
     time = Fraction(quarter, 4)
     expect tube.band_at(time.float()) is some(band)
-      and band.high.is_near(case.highest_allowed(time).float(), 1e-12)
-      and band.low.is_near(-case.seen_from(:below).highest_allowed(time).float(), 1e-12)
+      and band.high == case.highest_allowed(time).float()
+      and band.low == -case.seen_from(:below).highest_allowed(time).float()
   }
 }

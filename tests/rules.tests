@@ -88,6 +88,24 @@ test "a sample that's outside the band is in an excursion at least that deep" (s
   }
 }
 
+test "a value that passes is in the band, and one that's between its edges passes" (seed: Int) {
+  var rng = random.new(seed)
+  volt = each(1e-320, 1.0, 1e299)
+  tolerance = Tolerance { time: each(0.0, 0.03), value: each(0.0, 0.2 * volt) }
+  tube = Tube.new(random_curve(edit rng, volt: volt), tolerance)
+  time = rng.float()
+  band = tube.band_at(time) else panic("the reference spans that time")
+  for edge in [band.low, band.high] {
+    for value in [edge.nextafter(-F64.infinity()), edge, edge.nextafter(F64.infinity())] {
+      if tube.check(curve_of([(time, value)])).excursions.is_empty() {
+        expect band.low <= value <= band.high
+      } else {
+        expect not (band.low < value < band.high)
+      }
+    }
+  }
+}
+
 test "halfway between two excursions, the recording is in the band" (seed: Int) {
   var rng = random.new(seed)
   tube = Tube.new(random_curve(edit rng), Tolerance { time: 0.03, value: 0.1 })
