@@ -45,7 +45,7 @@ demo/main.stet is a longer example, which checks three runs of a servo.
 | `Tube.new(reference, tolerance, steps)` | Builds the tube, which can check any number of recordings. `steps` may be left out. It fails for an empty reference, a negative allowance, or a step that's malformed or outside the reference. |
 | `tube.check(recording)` | Returns a `Report`, with `excursions`, `missing` and `steps`. |
 | `report.passes()` | Says that there's no excursion and no missing time. Steps don't count. |
-| `tube.band_at(time)` | Returns the tube's `low` and `high` edges, as for a plot. |
+| `tube.band_at(time)` | Returns the tube's `low` and `high` edges, each as the nearest F64, as for a plot. Any value that passes is in that band. |
 
 Times and values are F64s, in any units that you like.
 

@@ -224,7 +224,7 @@ pub fn Ceiling.find_piece(self, time: F64) -> Int {
 
 pub fn Ceiling.value_at(self, time: F64) -> F64 {
   [a, b, c] = @lines_at(@pieces[@find_piece(time)], time)
-  max(a.value_at(time), max(b.value_at(time), c.value_at(time)))
+  max(a.nearest_value_at(time), max(b.nearest_value_at(time), c.nearest_value_at(time)))
 }
 
 // Returns the lines for one instant of a piece. Where the ceiling jumps, this is its highest point.

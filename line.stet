@@ -22,11 +22,7 @@ pub fn Line.level(value: F64) -> Line {
   Line { start: Sample { time: 0, value }, end: Sample { time: 1, value } }
 }
 
-pub fn Line.value_at(self, time: F64) -> F64 {
-  @unrounded_value_at(time) else interpolate(@start.value, @end.value, @share_at(time))
-}
-
-// This is slower than `value_at`, but rounds only once, so a value that an F64 can hold is exact.
+// This is slow, but rounds only once, so a value that an F64 can hold is exact.
 pub fn Line.nearest_value_at(self, time: F64) -> F64 {
   claim @lowest() <= result <= @highest()
 

@@ -9,7 +9,7 @@ fn line(start: (F64, F64), end: (F64, F64)) -> Line {
 
 test "a gap is the difference of two values" {
   rising = line((0, 0), (4, 8))
-  expect rising.value_at(1) == 2
+  expect rising.nearest_value_at(1) == 2
   expect rising.gap_over(line((-1, 9), (7, 1)), 1) == -5
   expect rising.gap_over(Line.level(5), 3) == 1
 }
@@ -21,7 +21,7 @@ test "two stretches of the same line have no gap, however they round" {
 
 test "a gap that's lost in rounding is still found" {
   third = 1.0 / 3.0
-  expect line((0, 0), (3, 1)).value_at(1) == third
+  expect line((0, 0), (3, 1)).nearest_value_at(1) == third
   expect line((0, 0), (3, 1)).gap_over(Line.level(third), 1) > 0
 }
 
@@ -32,7 +32,10 @@ test "lines that nearly meet get the sign and the digits of the exact gap" (seed
   for closeness in [0.0, 1e-16, 1e-12, 3e-9, 1e-3] {
     start = (-(0.1 + rng.float()) * duration, rng.normal() * height)
     long = line(start, ((1 + rng.float()) * duration, rng.normal() * height))
-    short = line((0, long.value_at(0) + closeness * height), (duration, long.value_at(duration)))
+    short = line(
+      (0, long.nearest_value_at(0) + closeness * height),
+      (duration, long.nearest_value_at(duration)),
+    )
     time = rng.float() * duration
 
     durations = short.exact_duration().mul(long.exact_duration())
