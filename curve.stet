@@ -63,8 +63,15 @@ pub fn Curve.new(take samples: List<Sample>) -> Curve fails CurveError {
 }
 
 pub fn Curve.from_columns(times: [F64], values: [F64]) -> Curve fails CurveError {
+  claim succeeds == (times.size == values.size and is_valid(paired(times, values)))
+  claim if succeeds { identical(result.samples[..], paired(times, values)) }
+
   if times.size != values.size { fail :different_lengths }
   Curve.new(List.filled_by(times.size, i => Sample { time: times[i], value: values[i] }))
+}
+
+spec fn paired(times: [F64], values: [F64]) -> [Sample] {
+  range_list(0, min(times.size, values.size)).map(i => Sample { time: times[i], value: values[i] })
 }
 
 // Returns the time from the first sample to the last, or none if there are no samples.

@@ -75,6 +75,11 @@ pub fn Tube.new(reference: Curve, tolerance: Tolerance, marked: [Step] = []) -> 
       and tolerance.is_valid()
       and every step in marked { step.is_valid() and step.is_covered_by(reference) })
 
+  // This doesn't trust `is_valid`, which could refuse a fair allowance and still meet the above.
+  claim if reference.samples.size > 0 and marked.is_empty() {
+    succeeds == (0 <= tolerance.time <= 1e300 and 0 <= tolerance.value <= 1e300)
+  }
+
   span = reference.span() else fail :empty_reference
   if not tolerance.is_valid() { fail :invalid_tolerance }
 
