@@ -141,6 +141,16 @@ pub spec fn Tube.has_reported(self, recording: Curve, excursions: [Excursion]) -
     }
 }
 
+// Says whether each excursion is in time that both the tube and the recording cover.
+pub spec fn Tube.keeps_to_shared_time(self, recording: Curve, excursions: [Excursion]) -> Bool {
+  every each in excursions {
+    @span.has(each.start)
+      and @span.has(each.end)
+      and recording.covers(each.start)
+      and recording.covers(each.end)
+  }
+}
+
 // Says whether each sample is within both allowances of the reference's sample at the same index.
 pub spec fn is_near(samples: [Sample], reference: [Sample], tolerance: Tolerance) -> Bool {
   samples.size == reference.size and every i, sample in samples {
@@ -162,6 +172,8 @@ pub fn Tube.check(self, recording: Curve) -> Report {
   }
 
   claim @has_reported(recording, result.excursions)
+  claim @keeps_to_shared_time(recording, result.excursions)
+  claim every span in result.missing { @span.start <= span.start <= span.end <= @span.end }
   claim every time: F64 {
     if @span.has(time) and not recording.covers(time) {
       not result.passes() and any span in result.missing { span.has(time) }
@@ -200,6 +212,7 @@ fn Tube.excursions_of(self, recording: Curve) -> List<Excursion> {
   claim are_in_order(result)
   claim result.is_empty() == @holds(recording)
   claim @has_reported(recording, result)
+  claim @keeps_to_shared_time(recording, result)
 
   recorded = recording.span() else return []
   shared = Span { start: max(@span.start, recorded.start), end: min(@span.end, recorded.end) }

@@ -28,7 +28,7 @@ pub fn find_excursions(
 ) -> List<Excursion> {
   proved require is_shared(span, upper, recording), is_shared(span, mirrored_lower, recording)
 
-  claim are_in_order(result)
+  claim are_in_order(result) and are_within(result, span)
   claim result.is_empty()
     == (stays_under(upper, recording.samples)
       and stays_under(mirrored_lower, upside_down(recording.samples)))
@@ -54,6 +54,10 @@ pub spec fn are_in_order(excursions: [Excursion]) -> Bool {
   }
 }
 
+pub spec fn are_within(excursions: [Excursion], span: Span) -> Bool {
+  every each in excursions { span.start <= each.start and each.end <= span.end }
+}
+
 pub spec fn Excursion.has(self, time: F64) -> Bool { @start <= time <= @end }
 
 // Trimming could hand the time to a neighbor, so this doesn't say that it's the same excursion.
@@ -66,6 +70,10 @@ pub spec fn is_reported(excursions: [Excursion], time: F64, side: Side) -> Bool 
 fn put_in_order(take found: List<Excursion>) -> List<Excursion> {
   claim are_in_order(result)
   claim result.size == (old found).size
+  claim every span: Span {
+    if are_within(old found, span) { are_within(result, span) }
+  }
+
   claim every each in old found {
     any kept in result { kept.side == each.side and kept.depth == each.depth }
   }
@@ -97,6 +105,11 @@ fn without_overlaps(found: [Excursion]) -> List<Excursion> {
         any kept in result { kept.has(time) }
       }
     }
+  }
+
+  // None is added at either end.
+  claim every span: Span {
+    if are_within(found, span) { are_within(result, span) }
   }
 
   // An excursion that overlaps no other is left alone.
@@ -177,6 +190,7 @@ fn sweep(ceiling: Ceiling, curve: Curve, span: Span, side: Side) -> List<Excursi
 
   claim result.is_empty() == stays_under(ceiling, curve.samples)
   claim every each in result { each.side == side }
+  claim are_within(result, span)
   claim has_reported(result, ceiling, curve.samples, span, curve.samples.size)
 
   samples = curve.samples
@@ -188,6 +202,7 @@ fn sweep(ceiling: Ceiling, curve: Curve, span: Span, side: Side) -> List<Excursi
     invariant if stays_under(ceiling, samples) { trail.is_empty() }
     invariant trail.side == side and trail.ends_by(time)
     invariant has_reported(trail.excursions, ceiling, samples, span, next)
+    invariant trail.starts_from(span.start)
 
     piece = ceiling.pieces[index]
     lines = ceiling.lines_at(piece, time)
@@ -204,6 +219,7 @@ fn sweep(ceiling: Ceiling, curve: Curve, span: Span, side: Side) -> List<Excursi
         == (is_empty and every i in first..next { sample_is_clear(ceiling, index, samples, i) })
       invariant trail.side == side and trail.ends_by(time)
       invariant has_reported(trail.excursions, ceiling, samples, span, next)
+      invariant trail.starts_from(span.start)
 
       proof a_ceiling_is_made_of_edges(ceiling, index, sample.time)
       trail.add(find_overrun(Line.level(sample.value), lines, instant(sample.time)))
@@ -239,6 +255,10 @@ type Trail { side: Side, excursions: List<Excursion> = [], is_outside: Bool = fa
 
 spec fn Trail.is_empty(self) -> Bool { @excursions.is_empty() }
 
+spec fn Trail.starts_from(self, time: F64) -> Bool {
+  every each in @excursions { time <= each.start }
+}
+
 spec fn Trail.ends_by(self, time: F64) -> Bool {
   every each in @excursions { each.end <= time }
 }
@@ -254,6 +274,12 @@ fn Trail.add(edit self, overrun: Overrun?) {
   claim if overrun is some(added) and (old self).ends_by(added.start) {
     @ends_by(added.end) and every time: F64 {
       if added.start <= time <= added.end or (old self).has(time) { @has(time) }
+    }
+  }
+
+  claim every time: F64 {
+    if overrun is some(added) and time <= added.start and (old self).starts_from(time) {
+      @starts_from(time)
     }
   }
 
