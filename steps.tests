@@ -83,6 +83,12 @@ test "a step that's timed in microseconds since 1970 has the same rise and settl
   expect response?.settling_time is some(time) and time.is_near(2.9, 1e-12)
 }
 
+test "a rise time is the same however long the step waited for it" {
+  start = -F64(1).ldexp(each(0..900))
+  response = response_of([(start, 0), (0, 0), (10, 100), (50, 100)], Step { ..up, start })
+  expect response?.rise_time == 8
+}
+
 test "the levels and the band can be chosen" {
   step = Step { ..up, rise_from: 0, rise_to: 1, settling_band: 0.25 }
   response = response_of([(10, 0), (30, 100), (50, 100)], step)
