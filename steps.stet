@@ -193,17 +193,23 @@ proof fn the_peak_overshoots_most(peak: Sample, samples: [Sample], step: Step) {
 }
 
 fn rise_time(samples: [Sample], step: Step) -> F64? {
-  start = try time_to_reach(samples, step, step.rise_from)
-  end = try time_to_reach(samples, step, step.rise_to)
+  first_level = interpolate(step.from, step.to, step.rise_from)
+  last_level = interpolate(step.from, step.to, step.rise_to)
+
+  // Both times count from a sample of the rise, so that no digits are spent on the wait for it.
+  origin = (try samples.first_where(sample => step.has_reached(sample, first_level))).time
+  start = try time_to_reach(origin, samples, step, first_level)
+  end = try time_to_reach(origin, samples, step, last_level)
   end - start
 }
 
-// Returns none if the signal never reaches that share of the step, or passed it before the start.
-fn time_to_reach(samples: [Sample], step: Step, share: F64) -> F64? {
-  level = interpolate(step.from, step.to, share)
-  index = try samples.find_where(sample => not step.is_past(level, sample.value))
-  if samples[index].value == level { return samples[index].time - step.start }
-  time_to_level(step.start, try samples.get(index - 1), samples[index], level)
+fn Step.has_reached(self, sample: Sample, level: F64) -> Bool { not @is_past(level, sample.value) }
+
+// Returns none if the signal never reaches the level, or passed it before the step's start.
+fn time_to_reach(origin: F64, samples: [Sample], step: Step, level: F64) -> F64? {
+  index = try samples.find_where(sample => step.has_reached(sample, level))
+  if samples[index].value == level { return samples[index].time - origin }
+  time_to_level(origin, try samples.get(index - 1), samples[index], level)
 }
 
 fn settling_time(samples: [Sample], step: Step) -> F64? {
@@ -221,20 +227,20 @@ fn settling_time(samples: [Sample], step: Step) -> F64? {
   time_to_level(step.start, outside, try samples.get(index + 1), edge)
 }
 
-// Returns how long after `start` the line between two samples passes a level between their values.
-// `start` is subtracted first, since a large clock has few digits left for a time between samples.
-fn time_to_level(start: F64, before: Sample, after: Sample, level: F64) -> F64 {
+// Returns how long after `origin` the line between two samples passes a level between their values.
+// That's subtracted first, since a large clock has few digits left for a time between samples.
+fn time_to_level(origin: F64, before: Sample, after: Sample, level: F64) -> F64 {
   claim if is_valid([before, after])
-      and is_in_range(start)
-      and start <= before.time
+      and is_in_range(origin)
+      and origin <= before.time
       and (before.value < level <= after.value or after.value <= level < before.value) {
-    before.time - start <= result <= after.time - start
+    before.time - origin <= result <= after.time - origin
   }
 
   proof differences_are_finite(before.value, after.value)
   proof differences_are_finite(before.value, level)
-  proof differences_are_finite(start, before.time)
-  proof differences_are_finite(start, after.time)
+  proof differences_are_finite(origin, before.time)
+  proof differences_are_finite(origin, after.time)
   share = (level - before.value) / (after.value - before.value)
-  interpolate(before.time - start, after.time - start, share)
+  interpolate(before.time - origin, after.time - origin, share)
 }
