@@ -63,7 +63,7 @@ Times and values are F64s, in any units that you like.
 
 **Rounding.** A sample's time and value, plus or minus the allowances, are rounded to F64s. So 0.8 is just outside 0.7 ± 0.1, because `0.7 + 0.1 < 0.8` in floats: if your readings come in steps of 0.1, allow 0.15. From there on, inside or outside is decided exactly, and only the reported times and depths are rounded. A depth of 1e-308 or more is right to at least five digits, however large the values around it are. Where a recording crosses an edge at a very faint angle, that can move the time by up to a millionth of the interval between its samples, and by more if the values are so tiny that their differences are under 1e-308.
 
-**Speed.** Time and memory grow with the number of samples, however wide the tube is. A million samples in each curve take about half a second, or two seconds with half a million excursions. The worst case is a recording that runs exactly along a sloping edge of the tube between different samples, which takes about 20 seconds.
+**Speed.** Time and memory grow with the number of samples, however wide the tube is. A million samples in each curve take about 0.2 seconds, or a second with half a million excursions. Close calls need exact arithmetic, which is slower: about 10 seconds for a recording that cuts across a million notches in the tube, and 40 for one that stays within rounding of a sloping edge. Each step reads all of its own samples, so a thousand steps that each span the same million take over 10 seconds. `band_at` takes about 3 microseconds.
 
 ## What's proved
 

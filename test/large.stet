@@ -55,4 +55,19 @@ fn main() {
   // Every comparison is a tie that needs exact arithmetic, which is slow, so these are shorter.
   ramp = curve_of(0, time => time, size / 10)
   insist(timed("ties", ramp, curve_of(0.5, time => time, size / 10), strict).passes())
+
+  // So does each one for a recording that's outside a sloping edge by little more than rounding.
+  slope = curve_of(0, time => 0.37 * time, size / 10)
+  hugging = curve_of(0.5, time => 0.37 * time + 1e-10, size / 10)
+  insist(
+    timed("near misses", slope, hugging, Tolerance { time: 1e-11, value: 0 }).excursions.size == 1
+  )
+
+  // A recording that cuts across a notch needs it too.
+  ripple = curve_of(0, time => 1 - time.floor_mod(2), size / 10)
+  steady = curve_of(0, _ => 0.5, size / 10)
+  insist(
+    timed("notches", ripple, steady, Tolerance { time: 0.25, value: 0 }).excursions.size
+      == size / 10
+  )
 }
