@@ -63,6 +63,8 @@ Times and values are F64s, in any units that you like.
 
 **Rounding.** A sample's time and value, plus or minus the allowances, are rounded to F64s. So 0.8 is just outside 0.7 ± 0.1, because `0.7 + 0.1 < 0.8` in floats: if your readings come in steps of 0.1, allow 0.15. From there on, inside or outside is decided exactly, and only the reported times and depths are rounded. A depth of 1e-308 or more is right to at least five digits, however large the values around it are. Where a recording crosses an edge at a very faint angle, that can move the time by up to a millionth of the interval between its samples, and by more if the values are so tiny that their differences are under 1e-308.
 
+A step's levels are rounded to F64s too, and so is the signal's value where a step starts or ends between samples. So a signal that stops just on a level may count as short of it: in a step from 1 to 0, one that stops at 0.1 has no rise time, because `1 - 0.9 < 0.1`. Rise and settling times don't depend on when the clock started, so you can use times since 1970.
+
 **Speed.** Time and memory grow with the number of samples, however wide the tube is. A million samples in each curve take about 0.2 seconds, or a second with half a million excursions. Close calls need exact arithmetic, which is slower: about 10 seconds for a recording that cuts across a million notches in the tube, and 40 for one that stays within rounding of a sloping edge. Each step reads all of its own samples, so a thousand steps that each span the same million take over 10 seconds. `band_at` takes about 3 microseconds.
 
 ## What's proved
@@ -74,12 +76,14 @@ These hold for every call that returns.
 - **A sample that's outside the tube fails.** Its time is in an excursion, and the report has an excursion on its side.
 - **Nothing is skipped.** A report has no excursion exactly when every sample, and every line between two, is found to be inside each piece of the tube that it shares time with. Those pieces are the edges of what the allowances sweep along the reference.
 - **Excursions are in time order,** and none starts before an earlier one ends. Where rounding would make two overlap, they're trimmed to meet. That loses no time and no excursion, and changes no side or depth.
-- **Time in the reference that the recording doesn't cover is reported as missing,** and that recording doesn't pass. No time inside a missing span was recorded.
+- **Time in the reference that the recording doesn't cover is reported as missing,** and that recording doesn't pass. No time inside a missing span was recorded, or is outside the reference.
+- **An excursion is only reported in time that both curves cover.**
 - **Each marked step is reported,** in order, and is measured on the recording exactly when that covers it. For both curves, counting the step's samples and the signal at its start and end:
   - The peak is one of those points, and none is past it.
   - The overshoot is the largest that any of them has, and is 0 only if none is past `to`.
   - The settling time falls between the last one outside the band and the next. It's 0 if there's no such point, and none exactly when the signal ends outside.
-- A curve is accepted exactly when its numbers are in range and its times are in order, and a tube exactly when its reference, allowances and steps are valid.
+- A curve is accepted exactly when its numbers are in range, its times are in order and any columns are equally long, and it holds just the samples that it was given.
+- A tube is accepted exactly when its reference, allowances and steps are valid. Any allowances from 0 to 1e300 are. Which steps are valid is only tested.
 
 ### Where the proofs stop
 
@@ -90,16 +94,16 @@ The prover can follow comparisons of floats, but not the exact arithmetic that s
 - That one line is "at least as far out" as another is judged from their ends, by `Line.is_plainly_under`, which `find_overrun` also trusts.
 - The signal's value where a step starts or ends between two samples is whatever `Line.nearest_value_at` returns.
 
-The claims are on `Tube.new` and `Tube.check` in curvetube.stet, and in proved.stet.
+The claims are on `Tube.new` and `Tube.check` in curvetube.stet, and in proved.stet. Those about curves are in curve.stet, and those about trimming are on `put_in_order` in excursions.stet.
 
 ## What's only tested
 
-- That an excursion's start, end, `depth` and `deepest_at` are right, that one between samples is found, and that each is a single unbroken stretch. They're compared with a slow model in exact fractions, on random curves with many jumps, ties, near misses and huge spikes, in units from about 1e-270 to 1e271. The edges that `band_at` returns are compared with it too.
+- That an excursion's start, end, `depth` and `deepest_at` are right, that one between samples is found, and that each is a single unbroken stretch. They're compared with a slow model in exact fractions, on random curves with many jumps, ties, near misses and huge spikes, in units from about 1e-270 to 1e271. The edges that `band_at` returns are compared with it too, and with what `check` says of the floats around them.
 - That trimming an overlap moves a time by less than a millionth of the interval between two samples.
 - The two laws, on lines that nearly touch, and on numbers from 5e-324 to 2e300.
-- The rise time, the exact moment of settling between two samples, and which of two equal peaks is reported. All of a step's measures are compared with an exact model on random curves, and with the textbook's first- and second-order systems.
+- The rise time, the exact moment of settling between two samples, and which of two equal peaks is reported. All of a step's measures are compared with an exact model on random curves, with clocks that start as far out as 2^52, and with the textbook's first- and second-order systems.
 - That no call panics or runs forever. Only the building of a tube's edges is proved not to panic.
 
 ## What's checked at run time
 
-Indexes are checked on every call. So is that each excursion has a depth above zero, with `deepest_at` between its start and end, and that a step's value between two samples lies between theirs. A failure of any of these would be a panic.
+Indexes are checked on every call. So is that each excursion has a depth above zero, with `deepest_at` between its start and end, and that a value read between two samples, for a step or a band, lies between theirs. A failure of any of these would be a panic.
