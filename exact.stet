@@ -33,13 +33,16 @@ pub fn Exact.mul(self, other: Exact) -> Exact {
 pub fn Exact.sign(self) -> Int { @digits.sign() }
 
 // Returns the nearest F64 to the quotient, except that a quotient other than zero keeps its sign
-// however small it is.
+// however small it is. One that's too large is infinite.
 pub fn Exact.divide_to_float(self, divisor: Exact) -> F64 {
+  require divisor.sign() != 0
+
+  sign = F64(@sign() * divisor.sign())
   exponent = min(@exponent, divisor.exponent)
   quotient = @digits_at(exponent).divide_to_float(divisor.digits_at(exponent))
-    else panic("the quotient has to fit an F64")
+    else return sign * F64.infinity()
 
-  if quotient == 0 { F64(@sign() * divisor.sign()) * least_positive } else { quotient }
+  if quotient == 0 { sign * least_positive } else { quotient }
 }
 
 fn Exact.digits_at(self, exponent: Int) -> big.Integer { @digits.shl(@exponent - exponent) }

@@ -13,3 +13,8 @@ test "a quotient that's too small for an F64 keeps its sign" {
   expect Exact(-1e-300).divide_to_float(Exact(1e300)) < 0
   expect Exact(0).divide_to_float(Exact(1e300)) == 0
 }
+
+test "a quotient that's too large for an F64 is infinite" {
+  expect Exact(1e300).divide_to_float(Exact(1e-300)) == F64.infinity()
+  expect Exact(1e300).divide_to_float(Exact(-1e-300)) == -F64.infinity()
+}

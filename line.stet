@@ -72,6 +72,19 @@ pub fn Line.scaled_gap_over(self, other: Line, time: F64) -> Exact {
   mine.sub(theirs)
 }
 
+// Says whether this line's exact value at one time is above the other's at another.
+pub fn Line.is_higher_at(self, time: F64, other: Line, other_time: F64) -> Bool {
+  mine = @scaled_value_at(time).mul(other.exact_duration())
+  theirs = other.scaled_value_at(other_time).mul(@exact_duration())
+  mine.sub(theirs).sign() > 0
+}
+
+// Returns how far the line is past `to`, as a share of the way from `from`. It rounds only once.
+pub fn Line.share_past(self, time: F64, from: F64, to: F64) -> F64 {
+  way = Exact(to).sub(Exact(from))
+  @scaled_gap_over(Line.level(to), time).divide_to_float(way.mul(@exact_duration()))
+}
+
 // Returns the number that's `share` of the way from `from` to `to`. It's exact at both ends, and
 // rounding can't take it past either.
 pub fn interpolate(from: F64, to: F64, share: F64) -> F64 {
@@ -93,7 +106,7 @@ fn Line.unrounded_value_at(self, time: F64) -> F64? {
 pub fn Line.lowest(self) -> F64 { min(@start.value, @end.value) }
 pub fn Line.highest(self) -> F64 { max(@start.value, @end.value) }
 pub fn Line.height(self) -> F64 { @rise().abs() }
-fn Line.is_level(self) -> Bool { @start.value == @end.value }
+pub fn Line.is_level(self) -> Bool { @start.value == @end.value }
 fn Line.rise(self) -> F64 { @end.value - @start.value }
 fn Line.share_at(self, time: F64) -> F64 { (time - @start.time) / (@end.time - @start.time) }
 

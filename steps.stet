@@ -1,5 +1,6 @@
 // Rise time, overshoot and settling time.
 
+import ./corner { Corner }
 import ./curve { Curve, Sample, differences_are_finite, is_in_range, is_valid }
 import ./exact { least_positive }
 import ./line { Line, interpolate }
@@ -48,11 +49,19 @@ pub spec fn Step.is_covered_by(self, curve: Curve) -> Bool {
 
 spec fn Step.has(self, sample: Sample) -> Bool { @start <= sample.time < @end }
 
+// The part of a curve from a step's start to its end.
+data Window { first: Corner, samples: [Sample], last: Corner }
+
 // The signal is straight between these points, so they're all that a step's measures depend on.
-spec fn Step.corners(self, curve: Curve) -> [Sample] {
+spec fn Step.corners(self, curve: Curve) -> [Corner] {
   require @is_covered_by(curve)
 
-  [arrival(curve, @start)] + curve.samples.filter(sample => @has(sample)) + [arrival(curve, @end)]
+  during = curve.samples.filter(sample => @has(sample))
+  [arrival(curve, @start)] + during.map(sample => Corner.at(sample)) + [arrival(curve, @end)]
+}
+
+spec fn Window.corners(self) -> [Corner] {
+  [@first] + @samples.map(sample => Corner.at(sample)) + [@last]
 }
 
 spec fn Step.is_in_band(self, value: F64) -> Bool {
@@ -70,13 +79,13 @@ pub fn measure(curve: Curve, step: Step) -> Response? {
   recorded = try curve.span()
   if step.start < recorded.start or recorded.end < step.end { return none }
 
-  samples = samples_during(curve, step)
-  peak = peak_of(samples, step)
-  proof the_peak_overshoots_most(peak, samples, step)
+  window = window_of(curve, step)
+  samples = [window.first.point] + window.samples + [window.last.point]
+  candidates = peak_candidates(window, step)
   Response {
     rise_time: rise_time(samples, step),
-    peak,
-    overshoot: overshoot_of(peak.value, step),
+    peak: peak_of(candidates, step).point,
+    overshoot: overshoot_of(candidates, step),
     settling_time: settling_time(samples, step),
   }
 }
@@ -86,24 +95,34 @@ pub spec fn Response.is_true_of(self, curve: Curve, step: Step) -> Bool {
   corners = step.corners(curve)
   is_peak(@peak, corners, step)
     and is_overshoot(@overshoot, corners, step)
-    and is_settling_time(@settling_time, corners, step)
+    and is_settling_time(@settling_time, corners.map(corner => corner.point), step)
 }
 
-spec fn is_peak(peak: Sample, corners: [Sample], step: Step) -> Bool {
-  (any corner in corners { identical(corner, peak) })
-    and every corner in corners { not step.is_past(corner.value, peak.value) }
+spec fn is_peak(peak: Sample, corners: [Corner], step: Step) -> Bool {
+  (any corner in corners { identical(corner.point, peak) })
+    and every corner in corners { not step.is_past(corner.point.value, peak.value) }
 }
 
 // No corner overshoots by more, and unless it's too small for an F64, one does by just that much.
-spec fn is_overshoot(overshoot: F64, corners: [Sample], step: Step) -> Bool {
-  if not any corner in corners { step.is_past(corner.value, step.to) } { return overshoot == 0 }
+spec fn is_overshoot(overshoot: F64, corners: [Corner], step: Step) -> Bool {
+  if not any corner in corners { step.is_overshot_at(corner) } { return overshoot == 0 }
   overshoot > 0
-    and (every corner in corners { step.share_past(corner.value) <= overshoot })
+    and (every corner in corners {
+      if step.is_overshot_at(corner) { step.share_past(corner) <= overshoot }
+    })
     and (overshoot == least_positive
-      or any corner in corners { step.share_past(corner.value) == overshoot })
+      or any corner in corners { step.share_past(corner) == overshoot })
 }
 
-spec fn Step.share_past(self, value: F64) -> F64 { (value - @to) / (@to - @from) }
+spec fn Step.is_overshot_at(self, corner: Corner) -> Bool {
+  target = corner.moved_to(@to)
+  if @from < @to { corner.is_above(target) } else { target.is_above(corner) }
+}
+
+spec fn Step.share_past(self, corner: Corner) -> F64 {
+  line = corner.slope else return (corner.point.value - @to) / (@to - @from)
+  line.share_past(corner.point.time, @from, @to)
+}
 
 // It's from the last corner outside the band to the next, and there's none if that's at the end.
 spec fn is_settling_time(settling_time: F64?, corners: [Sample], step: Step) -> Bool {
@@ -114,12 +133,10 @@ spec fn is_settling_time(settling_time: F64?, corners: [Sample], step: Step) -> 
   settling_time is some(time) and corners[last].time - step.start <= time <= next.time - step.start
 }
 
-// Returns the part of the curve from the step's start to its end, with a sample at each.
-fn samples_during(curve: Curve, step: Step) -> List<Sample> {
+fn window_of(curve: Curve, step: Step) -> Window {
   proved require step.start < step.end, step.is_covered_by(curve)
 
-  claim identical(result[..], step.corners(curve))
-  claim is_valid(result)
+  claim identical(result.corners(), step.corners(curve))
 
   samples = curve.samples
   first = samples.partition_point(sample => sample.time < step.start)
@@ -132,28 +149,31 @@ fn samples_during(curve: Curve, step: Step) -> List<Sample> {
     filter_none(after, sample => step.has(sample))
   }
 
-  [arrival(curve, step.start)] + samples[first..last] + [arrival(curve, step.end)]
+  Window {
+    first: arrival(curve, step.start),
+    samples: samples[first..last],
+    last: arrival(curve, step.end),
+  }
 }
 
 // Returns the curve's first point at a time.
-fn arrival(curve: Curve, time: F64) -> Sample {
+fn arrival(curve: Curve, time: F64) -> Corner {
   proved require curve.covers(time)
 
-  claim result.time == time and is_in_range(result.value)
+  claim result.point.time == time and is_in_range(result.point.value)
   claim every i, sample in curve.samples {
     if i == 0 or curve.samples[i - 1].time < time {
-      (if time == sample.time { identical(result, sample) })
+      (if time == sample.time { identical(result, Corner.at(sample)) })
         and if i > 0 and time < sample.time {
-          result.value == Line { start: curve.samples[i - 1], end: sample }.nearest_value_at(time)
+          identical(result, Corner.on(Line { start: curve.samples[i - 1], end: sample }, time))
         }
     }
   }
 
   samples = curve.samples
   next = samples.partition_point(sample => sample.time < time)
-  if samples[next].time == time { return samples[next] }
-  line = Line { start: samples[next - 1], end: samples[next] }
-  Sample { time, value: line.nearest_value_at(time) }
+  if samples[next].time == time { return Corner.at(samples[next]) }
+  Corner.on(Line { start: samples[next - 1], end: samples[next] }, time)
 }
 
 fn Step.is_past(self, value: F64, level: F64) -> Bool {
@@ -162,34 +182,43 @@ fn Step.is_past(self, value: F64, level: F64) -> Bool {
   if @from < @to { value > level } else { value < level }
 }
 
-fn peak_of(samples: [Sample], step: Step) -> Sample {
-  claim is_peak(result, samples, step)
+fn Step.is_farther(self, corner: Corner, other: Corner) -> Bool {
+  if @from < @to { corner.is_above(other) } else { other.is_above(corner) }
+}
 
-  var peak = samples[0]
-  for sample in samples {
-    if step.is_past(sample.value, peak.value) { peak = sample }
+// Returns the corners that could be the peak, in time order: both ends, and the farthest sample.
+fn peak_candidates(window: Window, step: Step) -> [Corner; 3] {
+  var farthest = window.samples.first() else return [window.first, window.last, window.last]
+  for sample in window.samples {
+    if step.is_past(sample.value, farthest.value) { farthest = sample }
+  }
+
+  [window.first, Corner.at(farthest), window.last]
+}
+
+fn peak_of(corners: [Corner; 3], step: Step) -> Corner {
+  var peak = corners[0]
+  for corner in corners[1..] {
+    if step.is_farther(corner, peak) { peak = corner }
   }
 
   peak
 }
 
-fn overshoot_of(peak: F64, step: Step) -> F64 {
-  if not step.is_past(peak, step.to) { return 0 }
-  max((peak - step.to) / (step.to - step.from), least_positive)
+fn overshoot_of(corners: [Corner; 3], step: Step) -> F64 {
+  [a, b, c] = corners
+  max(overshoot_at(a, step), max(overshoot_at(b, step), overshoot_at(c, step)))
 }
 
-proof fn the_peak_overshoots_most(peak: Sample, samples: [Sample], step: Step) {
-  require step.is_valid(), is_valid(samples), is_peak(peak, samples, step)
-
-  claim is_overshoot(overshoot_of(peak.value, step), samples, step)
-
-  differences_are_finite(step.from, step.to)
-  differences_are_finite(step.to, peak.value)
-  prove every sample in samples {
-    step.share_past(sample.value) <= step.share_past(peak.value)
-  } by {
-    differences_are_finite(step.to, sample.value)
+fn overshoot_at(corner: Corner, step: Step) -> F64 {
+  if not step.is_farther(corner, corner.moved_to(step.to)) { return 0 }
+  share = if corner.slope is some(line) {
+    line.share_past(corner.point.time, step.from, step.to)
+  } else {
+    (corner.point.value - step.to) / (step.to - step.from)
   }
+
+  max(share, least_positive)
 }
 
 fn rise_time(samples: [Sample], step: Step) -> F64? {

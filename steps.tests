@@ -74,6 +74,37 @@ test "an overshoot that's too small a share for an F64 is still above zero" {
   expect response_of(barely, Step { ..up, from: -1e30, to: 0 })?.overshoot == least_positive
 }
 
+test "a signal that's past the target by less than a rounding at the step's end overshoots" {
+  sign = each(1.0, -1.0)
+  step = Step { start: 0, end: 1, from: 0, to: sign * 0.3333333333333333 }
+  expect response_of([(0, 0), (3, sign)], step)?.overshoot is some(share)
+    and share.is_near(F64(1).ldexp(-54), 1e-30)
+}
+
+test "one that's past it by as little at the step's start does too, and one that's short doesn't" {
+  step = Step { start: 2, end: 3, from: 0, to: 0.3333333333333333 }
+  expect response_of([(0, 1), (3, 0)], step)?.overshoot is some(share) and 0 < share < 1e-15
+  expect response_of([(0, 0), (3, 1)], Step { ..step, from: 1, start: 1 })?.overshoot == 0
+}
+
+test "an overshoot between samples keeps its digits, however far the levels are from zero" {
+  step = Step { start: 0, end: 13, from: 1e15, to: 1e15 + 1 }
+  expect response_of([(0, 1e15), (20, 1e15 + 2)], step)?.overshoot == 0.3
+  tiny = Step { ..step, from: 0, to: least_positive }
+  expect response_of([(0, 0), (20, 2 * least_positive)], tiny)?.overshoot == 0.3
+}
+
+test "an overshoot that's too large for an F64 is infinite, at a sample or between two" {
+  step = Step { start: 0, end: each(1.0, 3.0), from: 0, to: 1e-300 }
+  expect response_of([(0, 0), (3, 1e300)], step)?.overshoot == F64.infinity()
+}
+
+test "the peak is where the signal is truly farthest, though another point rounds to the same" {
+  third = 0.3333333333333333
+  step = Step { start: -1, end: 1, from: 0, to: third }
+  expect response_of([(-1, third), (0, 0), (3, 1)], step)?.peak == Sample { time: 1, value: third }
+}
+
 test "a step that's timed in microseconds since 1970 has the same rise and settling times" {
   now = 1_800_000_000_000_000.0
   step = Step { ..up, start: now, end: now + 5 }
