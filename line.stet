@@ -85,6 +85,12 @@ pub fn Line.share_past(self, time: F64, from: F64, to: F64) -> F64 {
   @scaled_gap_over(Line.level(to), time).divide_to_float(way.mul(@exact_duration()))
 }
 
+// Returns how long after `origin` a slope is at a level. It rounds only once.
+pub fn Line.time_to_level(self, origin: F64, level: F64) -> F64 {
+  fall = Exact(@start.value).sub(Exact(@end.value))
+  @scaled_gap_over(Line.level(level), origin).divide_to_float(fall)
+}
+
 // Returns the number that's `share` of the way from `from` to `to`. It's exact at both ends, and
 // rounding can't take it past either.
 pub fn interpolate(from: F64, to: F64, share: F64) -> F64 {

@@ -64,9 +64,10 @@ spec fn Window.corners(self) -> [Corner] {
   [@first] + @samples.map(sample => Corner.at(sample)) + [@last]
 }
 
-spec fn Step.is_in_band(self, value: F64) -> Bool {
+spec fn Step.is_in_band(self, corner: Corner) -> Bool {
   margin = @settling_band * (@to - @from).abs()
-  @to - margin <= value <= @to + margin
+  not corner.moved_to(@to - margin).is_above(corner)
+    and not corner.is_above(corner.moved_to(@to + margin))
 }
 
 // Returns none unless the curve covers the whole step, since the rest could hold a higher peak.
@@ -80,13 +81,12 @@ pub fn measure(curve: Curve, step: Step) -> Response? {
   if step.start < recorded.start or recorded.end < step.end { return none }
 
   window = window_of(curve, step)
-  samples = [window.first.point] + window.samples + [window.last.point]
   candidates = peak_candidates(window, step)
   Response {
-    rise_time: rise_time(samples, step),
+    rise_time: rise_time([window.first.point] + window.samples + [window.last.point], step),
     peak: peak_of(candidates, step).point,
     overshoot: overshoot_of(candidates, step),
-    settling_time: settling_time(samples, step),
+    settling_time: settling_time(window, step),
   }
 }
 
@@ -95,7 +95,7 @@ pub spec fn Response.is_true_of(self, curve: Curve, step: Step) -> Bool {
   corners = step.corners(curve)
   is_peak(@peak, corners, step)
     and is_overshoot(@overshoot, corners, step)
-    and is_settling_time(@settling_time, corners.map(corner => corner.point), step)
+    and is_settling_time(@settling_time, corners, step)
 }
 
 spec fn is_peak(peak: Sample, corners: [Corner], step: Step) -> Bool {
@@ -125,12 +125,13 @@ spec fn Step.share_past(self, corner: Corner) -> F64 {
 }
 
 // It's from the last corner outside the band to the next, and there's none if that's at the end.
-spec fn is_settling_time(settling_time: F64?, corners: [Sample], step: Step) -> Bool {
-  last = corners.find_last_where(corner => not step.is_in_band(corner.value))
-    else return settling_time == 0
+spec fn is_settling_time(settling_time: F64?, corners: [Corner], step: Step) -> Bool {
+  last =
+    corners.find_last_where(corner => not step.is_in_band(corner)) else return settling_time == 0
 
   next = corners.get(last + 1) else return settling_time is none
-  settling_time is some(time) and corners[last].time - step.start <= time <= next.time - step.start
+  settling_time is some(time)
+    and corners[last].point.time - step.start <= time <= next.point.time - step.start
 }
 
 fn window_of(curve: Curve, step: Step) -> Window {
@@ -241,19 +242,42 @@ fn time_to_reach(origin: F64, samples: [Sample], step: Step, level: F64) -> F64?
   time_to_level(origin, try samples.get(index - 1), samples[index], level)
 }
 
-fn settling_time(samples: [Sample], step: Step) -> F64? {
-  proved require is_valid(samples), step.is_valid(), is_in_range(step.start)
-  proved require every sample in samples { step.start <= sample.time }
-
-  claim is_settling_time(result, samples, step)
+fn settling_time(window: Window, step: Step) -> F64? {
+  claim is_settling_time(result, window.corners(), step)
 
   margin = step.settling_band * (step.to - step.from).abs()
   low = step.to - margin
   high = step.to + margin
-  index = samples.find_last_where(sample => not (low <= sample.value <= high)) else return 0
-  outside = samples[index]
-  edge = if outside.value < low { low } else { high }
-  time_to_level(step.start, outside, try samples.get(index + 1), edge)
+  if edge_passed(window.last, low, high) is not none { return none }
+
+  samples = window.samples
+  (outside, next) = match samples.find_last_where(sample => not (low <= sample.value <= high)) {
+    some(index) => (Corner.at(samples[index]), index + 1)
+    none => (window.first, 0)
+  }
+
+  edge = edge_passed(outside, low, high) else return 0
+  inside = if next < samples.size { Corner.at(samples[next]) } else { window.last }
+  time_to_enter(step.start, outside, inside, edge)
+}
+
+// Returns the edge of the settling band that a corner is beyond, or none if it's in the band.
+fn edge_passed(corner: Corner, low: F64, high: F64) -> F64? {
+  if corner.moved_to(low).is_above(corner) { return low }
+  if corner.is_above(corner.moved_to(high)) { high } else { none }
+}
+
+// A corner's rounded value could be on the edge itself, so this goes by the line that it's on.
+fn time_to_enter(origin: F64, outside: Corner, inside: Corner, edge: F64) -> F64 {
+  line = (outside.slope else inside.slope)
+    else return time_to_level(origin, outside.point, inside.point, edge)
+
+  time = line.time_to_level(origin, edge)
+  if not (outside.point.time - origin <= time <= inside.point.time - origin) {
+    panic("a signal enters the band between a corner outside it and the next")
+  }
+
+  time
 }
 
 // Returns how long after `origin` the line between two samples passes a level between their values.

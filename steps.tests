@@ -105,6 +105,23 @@ test "the peak is where the signal is truly farthest, though another point round
   expect response_of([(-1, third), (0, 0), (3, 1)], step)?.peak == Sample { time: 1, value: third }
 }
 
+test "a signal that's outside the band by less than a rounding at the step's end hasn't settled" {
+  (from, sign) = (each(0.0, 1.0), each(1.0, -1.0))
+  step = Step { start: 0, end: 1, from, to: sign * 0.3333333333333333, settling_band: 0 }
+  expect response_of([(0, 0), (3, sign)], step) is some(response) and response.settling_time is none
+}
+
+test "one that's outside by as little at the step's start takes a moment to settle" {
+  step = Step { start: 2, end: 3, from: 0.6666666666666666, to: 0, settling_band: 0.5 }
+  expect response_of([(0, 1), (3, 0)], step)?.settling_time == F64(1).ldexp(-54)
+}
+
+test "a settling time next to a step's start or end keeps its digits, far from zero" {
+  step = Step { start: each(0.0, 1.0), end: each(19.0, 30.0), from: 1e15, to: 1e15 + 2 }
+  response = response_of([(0, 1e15), (30, 1e15 + 2)], Step { ..step, settling_band: 0.5 })
+  expect response?.settling_time == 15 - step.start
+}
+
 test "a step that's timed in microseconds since 1970 has the same rise and settling times" {
   now = 1_800_000_000_000_000.0
   step = Step { ..up, start: now, end: now + 5 }

@@ -156,3 +156,28 @@ test "steps agree with the model, whenever the clock started" (seed: Int) {
     expect_agreement(edit rng, origin, 1, 1)
   }
 }
+
+// Here an F64 can only hold whole values, so most that are between samples round to a whole one,
+// which is often the target or an edge of the band. A rise time goes by those rounded values.
+test "overshoot and settling agree with the model where values between samples round" (seed: Int) {
+  var rng = random.new(seed)
+  for _ in 0..40 {
+    (base, volt) = [(3 << 51, 1.0), (-3 << 51, F64(1).ldexp(900)), (0, 5e-324)][rng.below(3)]
+    points = random_points(edit rng).map(point => Point { ..point, value: base + point.value })
+    (first, last) = (points[0].time, points[points.size - 1].time)
+    if first == last { continue }
+
+    drawn = random_mark(edit rng, first, last)
+    to = base + drawn.to
+    mark = Mark { ..drawn, from: to + [-8, 8][rng.below(2)], to, band: rng.below(4) }
+    curve = curve_of(scaled(points, 1, volt))
+    tube = Tube.new(curve, Tolerance { time: 0, value: 0 }, [mark.in_units(1, volt)])
+    response = tube.check(curve).steps[0].reference
+
+    readings = mark.readings(points)
+    peak = peak_of(readings)
+    expect response.peak.time == peak.time.float()
+    expect response.overshoot == peak.progress.sub(Fraction(1)).max(Fraction(0)).float()
+    expect agrees(response.settling_time, 1, mark.settling_time(readings))
+  }
+}
