@@ -7,7 +7,7 @@
 
 part proofs/ceiling
 
-import ./curve { Curve, Sample, is_in_range }
+import ./curve { Sample, is_in_range, is_valid }
 import ./crossing { is_plainly_clear }
 import ./line { Line }
 
@@ -130,23 +130,24 @@ pub spec fn Ceiling.is_under(self, point: Sample) -> Bool {
   }
 }
 
-pub fn Ceiling.new(reference: Curve, tolerance: Tolerance) -> Ceiling {
-  require tolerance.is_valid(), not reference.samples.is_empty()
+pub fn Ceiling.new(reference: [Sample], tolerance: Tolerance) -> Ceiling {
+  require tolerance.is_valid(), not reference.is_empty()
+  proved require is_valid(reference)
 
-  claim result.is_over(reference.samples, tolerance)
+  claim result.is_over(reference, tolerance)
   claim never panics
 
-  tops = reference.samples.map(sample => top_of(sample, tolerance))
-  last_time = reference.samples[tops.size - 1].time
+  tops = reference.map(sample => top_of(sample, tolerance))
+  last_time = reference[tops.size - 1].time
   prove are_in_order(tops)
-  var pieces = List<Piece>(), time = reference.samples[0].time, begun = 0, ended = 0
+  var pieces = List<Piece>(), time = reference[0].time, begun = 0, ended = 0
 
   // The open boxes that no later one is as high as, so that the first is the highest.
   var contenders = Deque<Top>()
   loop {
     invariant time <= last_time and 0 <= begun <= tops.size and 0 <= ended <= tops.size
     invariant any top in tops { top.early <= time <= top.late }
-    invariant (if pieces.size > 0 { pieces[0].start } else { time }) == reference.samples[0].time
+    invariant (if pieces.size > 0 { pieces[0].start } else { time }) == reference[0].time
     invariant are_rising(pieces) and every piece in pieces { piece.start < time }
     invariant every piece in pieces { piece.fits(tops) }
     invariant every i in 1..pieces.size { pieces[i - 1].lasts_until(pieces[i].start, tops) }

@@ -92,8 +92,8 @@ pub fn Tube.new(reference: Curve, tolerance: Tolerance, marked: [Step] = []) -> 
 
   Tube {
     span,
-    upper: Ceiling(reference, tolerance),
-    mirrored_lower: Ceiling(reference.mirrored(), tolerance),
+    upper: Ceiling(reference.samples, tolerance),
+    mirrored_lower: Ceiling(reference.mirrored().samples, tolerance),
     marks,
     reference: proof_only(reference),
     tolerance: proof_only(tolerance),
@@ -217,5 +217,5 @@ fn Tube.excursions_of(self, recording: Curve) -> List<Excursion> {
   recorded = recording.span() else return []
   shared = Span { start: max(@span.start, recorded.start), end: min(@span.end, recorded.end) }
   if shared.start > shared.end { return [] }
-  find_excursions(@upper, @mirrored_lower, recording, shared)
+  find_excursions(@upper, @mirrored_lower, recording.samples, recording.mirrored().samples, shared)
 }

@@ -4,7 +4,7 @@ part proofs/excursions
 
 import ./ceiling { Ceiling, a_ceiling_is_made_of_edges }
 import ./crossing { Overrun, find_overrun }
-import ./curve { Curve, Sample, Span, is_valid, upside_down }
+import ./curve { Sample, Span, is_valid, upside_down }
 import ./line { Line }
 import ./verdict { bend_is_clear, sample_is_clear, stays_under, stretch_is_clear }
 
@@ -23,28 +23,28 @@ pub data Excursion {
 pub fn find_excursions(
   upper: Ceiling,
   mirrored_lower: Ceiling,
-  recording: Curve,
+  samples: [Sample],
+  mirrored: [Sample],
   span: Span,
 ) -> List<Excursion> {
-  proved require is_shared(span, upper, recording), is_shared(span, mirrored_lower, recording)
+  proved require is_valid(samples), identical(mirrored, upside_down(samples))
+  proved require is_shared(span, upper, samples), is_shared(span, mirrored_lower, samples)
 
   claim are_in_order(result) and are_within(result, span)
-  claim result.is_empty()
-    == (stays_under(upper, recording.samples)
-      and stays_under(mirrored_lower, upside_down(recording.samples)))
+  claim result.is_empty() == (stays_under(upper, samples) and stays_under(mirrored_lower, mirrored))
 
-  claim every sample in recording.samples {
+  claim every sample in samples {
     if span.has(sample.time) and upper.is_under(sample) { is_reported(result, sample.time, :above) }
   }
 
-  claim every sample in upside_down(recording.samples) {
+  claim every sample in mirrored {
     if span.has(sample.time) and mirrored_lower.is_under(sample) {
       is_reported(result, sample.time, :below)
     }
   }
 
-  above = sweep(upper, recording, span, :above)
-  below = sweep(mirrored_lower, recording.mirrored(), span, :below)
+  above = sweep(upper, samples, span, :above)
+  below = sweep(mirrored_lower, mirrored, span, :below)
   put_in_order(above + below)
 }
 
@@ -173,27 +173,24 @@ fn earliest_starts(found: [Excursion]) -> List<F64> {
 }
 
 // Says whether a span is all of the time that a ceiling and a curve both cover.
-pub spec fn is_shared(span: Span, ceiling: Ceiling, curve: Curve) -> Bool {
-  curve.samples.size > 0
+pub spec fn is_shared(span: Span, ceiling: Ceiling, samples: [Sample]) -> Bool {
+  samples.size > 0
     and span.start <= span.end
-    and span.start == max(ceiling.pieces[0].start, curve.samples[0].time)
-    and span.end == min(
-      ceiling.pieces[ceiling.pieces.size - 1].start,
-      curve.samples[curve.samples.size - 1].time,
-    )
+    and span.start == max(ceiling.pieces[0].start, samples[0].time)
+    and span.end
+      == min(ceiling.pieces[ceiling.pieces.size - 1].start, samples[samples.size - 1].time)
 }
 
 // Visits each instant at which the curve or the ceiling bends, and each stretch between two of
 // them.
-fn sweep(ceiling: Ceiling, curve: Curve, span: Span, side: Side) -> List<Excursion> {
-  proved require is_shared(span, ceiling, curve)
+fn sweep(ceiling: Ceiling, samples: [Sample], span: Span, side: Side) -> List<Excursion> {
+  proved require is_valid(samples), is_shared(span, ceiling, samples)
 
-  claim result.is_empty() == stays_under(ceiling, curve.samples)
+  claim result.is_empty() == stays_under(ceiling, samples)
   claim every each in result { each.side == side }
   claim are_within(result, span)
-  claim has_reported(result, ceiling, curve.samples, span, curve.samples.size)
+  claim has_reported(result, ceiling, samples, span, samples.size)
 
-  samples = curve.samples
   var trail = Trail { side }, time = span.start, index = ceiling.find_piece(time)
   var next = samples.partition_point(sample => sample.time < time)
   loop {
@@ -208,7 +205,7 @@ fn sweep(ceiling: Ceiling, curve: Curve, span: Span, side: Side) -> List<Excursi
     lines = ceiling.lines_at(piece, time)
     spec was_empty = trail.is_empty()
     if samples[next].time > time {
-      trail.add(find_overrun(line_to(curve, next), lines, instant(piece.start)))
+      trail.add(find_overrun(line_to(samples, next), lines, instant(piece.start)))
       prove trail.is_empty() == (was_empty and bend_is_clear(ceiling, index, samples, next))
     }
 
@@ -230,7 +227,7 @@ fn sweep(ceiling: Ceiling, curve: Curve, span: Span, side: Side) -> List<Excursi
     prove if trail.is_empty() { is_clear_at(ceiling, samples, time) }
     if time == span.end { return trail.excursions }
 
-    signal = line_to(curve, next)
+    signal = line_to(samples, next)
     piece_end = ceiling.pieces[index + 1].start
     proof a_sweep_skips_nothing(ceiling, index, samples, next, time)
     start = max(signal.start.time, piece.start)
@@ -244,8 +241,8 @@ fn sweep(ceiling: Ceiling, curve: Curve, span: Span, side: Side) -> List<Excursi
 
 fn instant(time: F64) -> Span { Span { start: time, end: time } }
 
-fn line_to(curve: Curve, index: Int) -> Line {
-  Line { start: curve.samples[index - 1], end: curve.samples[index] }
+fn line_to(samples: [Sample], index: Int) -> Line {
+  Line { start: samples[index - 1], end: samples[index] }
 }
 
 // Joins overruns into excursions. At an instant, the ceiling is at least as high as just before and

@@ -1,6 +1,6 @@
 import random
 import ./ceiling { Tolerance }
-import ./curve { Sample }
+import ./curve { Curve }
 
 fn excursion(side: Side, start: F64, end: F64) -> Excursion {
   Excursion { side, start, end, depth: 1, deepest_at: start }
@@ -38,8 +38,9 @@ test "a recording that cuts through a thin tube is trimmed by under a millionth 
     )
 
     tolerance = Tolerance { time: 0, value: F64(1).ldexp(-50 - rng.below(8)) }
-    above = sweep(Ceiling(reference, tolerance), recording, span, :above)
-    below = sweep(Ceiling(reference.mirrored(), tolerance), recording.mirrored(), span, :below)
+    above = sweep(Ceiling(reference.samples, tolerance), recording.samples, span, :above)
+    mirrored_lower = Ceiling(reference.mirrored().samples, tolerance)
+    below = sweep(mirrored_lower, recording.mirrored().samples, span, :below)
     found = above + below
     if found is [first, second] and first.end > second.start { overlaps += 1 }
     for kept in put_in_order(found) {
