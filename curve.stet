@@ -1,4 +1,4 @@
-// Signals, as samples that are joined by straight lines.
+// Signals, as samples that are joined by straight lines, except across a dropout.
 
 // The limit leaves room to add and subtract a few numbers without overflowing an F64.
 const largest_number = 1e300
@@ -22,8 +22,29 @@ pub data Sample { time: F64, value: F64 }
 pub data Span { start: F64, end: F64 }
 
 // Samples in time order. Samples that share a time are a jump, as simulators record an event.
-pub type Curve { pub readonly samples: List<Sample> }
-  claim is_valid(@samples)
+pub type Curve {
+  pub readonly samples: List<Sample>,  // Only the good readings.
+  pub readonly stretches: List<Span>,  // The unbroken ones, with a dropout between each two.
+}
+  claim is_valid(@samples) and are_apart(@stretches)
+  claim are_stretches_of(@stretches, @samples)
+
+pub spec fn are_apart(spans: [Span]) -> Bool {
+  (every span in spans { span.start <= span.end }) and every later in 0..spans.size {
+    every earlier in 0..later { spans[earlier].end < spans[later].start }
+  }
+}
+
+// Each runs from one sample to another, and each sample is in one.
+spec fn are_stretches_of(stretches: [Span], samples: [Sample]) -> Bool {
+  (every stretch in stretches {
+    (any sample in samples { sample.time == stretch.start })
+      and any sample in samples { sample.time == stretch.end }
+  })
+    and every sample in samples {
+      any stretch in stretches { stretch.has(sample.time) }
+    }
+}
 
 pub spec fn is_valid(samples: [Sample]) -> Bool {
   (every sample in samples { is_in_range(sample.time) and is_in_range(sample.value) })
@@ -36,7 +57,7 @@ spec fn is_in_time_order(samples: [Sample]) -> Bool {
   }
 }
 
-pub type CurveError = out_of_range(Int) | out_of_order(Int) | different_lengths
+pub type CurveError = out_of_range(Int) | out_of_order(Int) | different_lengths | invalid_pause
 
 pub CurveError is Shown {
   fn text(self) -> Text {
@@ -44,30 +65,98 @@ pub CurveError is Shown {
       :out_of_range(index) => "the sample at index {index} is NaN, infinite or beyond ±1e300"
       :out_of_order(index) => "the sample at index {index} is earlier than the one before it"
       :different_lengths => "there aren't as many values as times"
+      :invalid_pause => "the longest pause has to be a number from 0 to 1e300"
     }
   }
 }
 
-// Samples that are out of order are refused and not sorted, since a clock that was reset would
+// With `nan_is_lost`, a NaN value marks a lost reading. There's a dropout between two good readings
+// that have a lost one between them, or are more than `longest_pause` apart.
+//
+// Readings that are out of order are refused and not sorted, since a clock that was reset would
 // otherwise weave two runs into one.
-pub fn Curve.new(take samples: List<Sample>) -> Curve fails CurveError {
-  claim succeeds == is_valid(old samples)
-  claim if succeeds { identical(result.samples, old samples) }
+pub fn Curve.new(
+  take readings: List<Sample>,
+  nan_is_lost: Bool = false,
+  longest_pause: F64? = none,
+) -> Curve fails CurveError {
+  claim succeeds == are_acceptable(old readings, nan_is_lost, longest_pause)
+  claim if succeeds { result.is_made_from(old readings, longest_pause) }
 
-  for index, sample in samples {
-    if not is_in_range(sample.time) or not is_in_range(sample.value) { fail :out_of_range(index) }
-    if index > 0 and sample.time < samples[index - 1].time { fail :out_of_order(index) }
+  if longest_pause is some(pause) and not (0 <= pause <= largest_number) { fail :invalid_pause }
+  for index, reading in readings {
+    has_valid_value = is_in_range(reading.value) or (nan_is_lost and reading.is_lost())
+    if not is_in_range(reading.time) or not has_valid_value { fail :out_of_range(index) }
+    if index > 0 and reading.time < readings[index - 1].time { fail :out_of_order(index) }
   }
 
-  Curve { samples }
+  stretches = find_stretches(readings, longest_pause)
+  if nan_is_lost { readings.retain(reading => not reading.is_lost()) }
+  Curve { samples: readings, stretches }
 }
 
-pub fn Curve.from_columns(times: [F64], values: [F64]) -> Curve fails CurveError {
-  claim succeeds == (times.size == values.size and is_valid(paired(times, values)))
-  claim if succeeds { identical(result.samples[..], paired(times, values)) }
+pub fn Curve.from_columns(
+  times: [F64],
+  values: [F64],
+  nan_is_lost: Bool = false,
+  longest_pause: F64? = none,
+) -> Curve fails CurveError {
+  claim succeeds
+    == (times.size == values.size
+      and are_acceptable(paired(times, values), nan_is_lost, longest_pause))
+
+  claim if succeeds { result.is_made_from(paired(times, values), longest_pause) }
 
   if times.size != values.size { fail :different_lengths }
-  Curve.new(List.filled_by(times.size, i => Sample { time: times[i], value: values[i] }))
+  readings = List.filled_by(times.size, i => Sample { time: times[i], value: values[i] })
+  Curve.new(readings, nan_is_lost, longest_pause)
+}
+
+fn Sample.is_lost(self) -> Bool { @value.is_nan() }
+
+fn find_stretches(readings: [Sample], longest_pause: F64?) -> List<Span> {
+  longest = longest_pause else F64.infinity()
+  var stretches = List<Span>()
+  for index, reading in readings {
+    if reading.is_lost() { continue }
+    if edit stretches.last() is some(stretch) {
+      pause = reading.time - stretch.end
+      if reading.time == stretch.end or (not readings[index - 1].is_lost() and pause <= longest) {
+        stretch.end = reading.time
+        continue
+      }
+    }
+
+    stretches.push(Span { start: reading.time, end: reading.time })
+  }
+
+  stretches
+}
+
+spec fn are_acceptable(readings: [Sample], nan_is_lost: Bool, longest_pause: F64?) -> Bool {
+  (if longest_pause is some(pause) { 0 <= pause <= 1e300 })
+    and is_in_time_order(readings)
+    and every reading in readings {
+      is_in_range(reading.time)
+        and (is_in_range(reading.value) or (nan_is_lost and reading.value.is_nan()))
+    }
+}
+
+// It has just the good readings, and joins just the neighbors that are both good and close enough.
+spec fn Curve.is_made_from(self, readings: [Sample], longest_pause: F64?) -> Bool {
+  identical(@samples[..], readings.filter(reading => not reading.value.is_nan()))
+    and every i in 1..readings.size {
+      if readings[i - 1].time < readings[i].time {
+        @covers_all(Span { start: readings[i - 1].time, end: readings[i].time })
+          == are_joined(readings[i - 1], readings[i], longest_pause)
+      }
+    }
+}
+
+spec fn are_joined(earlier: Sample, later: Sample, longest_pause: F64?) -> Bool {
+  not earlier.value.is_nan()
+    and not later.value.is_nan()
+    and if longest_pause is some(longest) { later.time - earlier.time <= longest }
 }
 
 spec fn paired(times: [F64], values: [F64]) -> [Sample] {
@@ -79,10 +168,32 @@ pub fn Curve.span(self) -> Span? {
   Span { start: (try @samples.first()).time, end: (try @samples.last()).time }
 }
 
+// Returns the dropouts in time order. Each is the time strictly between its span's two ends.
+pub fn Curve.dropouts(self) -> List<Span> {
+  claim are_gaps_between(result, @stretches)
+
+  gaps_between(@stretches)
+}
+
+pub spec fn are_gaps_between(gaps: [Span], spans: [Span]) -> Bool {
+  gaps.size == max(spans.size - 1, 0)
+    and every i, gap in gaps { gap.start == spans[i].end and gap.end == spans[i + 1].start }
+}
+
+fn gaps_between(spans: [Span]) -> List<Span> {
+  if spans.is_empty() { return [] }
+  List.filled_by(spans.size - 1, i => Span { start: spans[i].end, end: spans[i + 1].start })
+}
+
 pub spec fn Span.has(self, time: F64) -> Bool { @start <= time <= @end }
 
 pub spec fn Curve.covers(self, time: F64) -> Bool {
   @samples.size > 0 and @samples[0].time <= time <= @samples[@samples.size - 1].time
+}
+
+// This says more than that it covers each F64 in the span, since a dropout may be between two.
+pub spec fn Curve.covers_all(self, span: Span) -> Bool {
+  any stretch in @stretches { stretch.start <= span.start and span.end <= stretch.end }
 }
 
 // Returns the parts of `wanted` that are before the first sample or after the last, in time order.
@@ -119,8 +230,12 @@ pub fn Curve.missing_from(self, wanted: Span) -> List<Span> {
 // Returns the curve upside down, so that code for its highs can also find its lows.
 pub fn Curve.mirrored(self) -> Curve {
   claim identical(result.samples[..], upside_down(@samples))
+  claim identical(result.stretches, @stretches)
 
-  Curve { samples: @samples.map(sample => Sample { time: sample.time, value: -sample.value }) }
+  Curve {
+    samples: @samples.map(sample => Sample { time: sample.time, value: -sample.value }),
+    stretches: @stretches,
+  }
 }
 
 pub spec fn upside_down(samples: [Sample]) -> [Sample] {
