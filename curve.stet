@@ -187,8 +187,10 @@ fn gaps_between(spans: [Span]) -> List<Span> {
 
 pub spec fn Span.has(self, time: F64) -> Bool { @start <= time <= @end }
 
+pub spec fn Span.meets(self, other: Span) -> Bool { @start <= other.end and other.start <= @end }
+
 pub spec fn Curve.covers(self, time: F64) -> Bool {
-  @samples.size > 0 and @samples[0].time <= time <= @samples[@samples.size - 1].time
+  any stretch in @stretches { stretch.has(time) }
 }
 
 // This says more than that it covers each F64 in the span, since a dropout may be between two.
@@ -196,17 +198,44 @@ pub spec fn Curve.covers_all(self, span: Span) -> Bool {
   any stretch in @stretches { stretch.start <= span.start and span.end <= stretch.end }
 }
 
-// Returns the parts of `wanted` that are before the first sample or after the last, in time order.
+// Returns the unbroken stretches that share any time with a span.
+internal fn Curve.stretches_during(self, span: Span) -> [Span] {
+  require span.start <= span.end
+
+  claim are_apart(result)
+  claim every each in result {
+    each.meets(span) and any stretch in @stretches { identical(stretch, each) }
+  }
+
+  claim every stretch in @stretches {
+    if stretch.meets(span) {
+      any each in result { identical(stretch, each) }
+    }
+  }
+
+  first = @stretches.partition_point(stretch => stretch.end < span.start)
+  end = @stretches.partition_point(stretch => stretch.start <= span.end)
+  @stretches[first..end]
+}
+
+internal fn Curve.samples_in(self, stretch: Span) -> [Sample] {
+  first = @samples.partition_point(sample => sample.time < stretch.start)
+  @samples[first..][..@samples[first..].partition_point(sample => sample.time <= stretch.end)]
+}
+
+// Returns the parts of `wanted` that are before the first sample, in a dropout or after the last
+// sample, in time order.
 pub fn Curve.missing_from(self, wanted: Span) -> List<Span> {
   require wanted.start <= wanted.end
 
-  claim result.is_empty() == (@covers(wanted.start) and @covers(wanted.end))
+  claim result.is_empty() == @covers_all(wanted)
   claim every time: F64 {
     if wanted.has(time) and not @covers(time) {
       any span in result { span.has(time) }
     }
   }
 
+  claim are_in_sequence(result)
   claim every span in result { wanted.start <= span.start <= span.end <= wanted.end }
   claim every span in result {
     every time: F64 {
@@ -214,17 +243,22 @@ pub fn Curve.missing_from(self, wanted: Span) -> List<Span> {
     }
   }
 
-  recorded = @span() else return [wanted]
+  recorded = @stretches_during(wanted)
+  if recorded.is_empty() { return [wanted] }
+
   var missing = List<Span>()
-  if wanted.start < recorded.start {
-    missing.push(Span { start: wanted.start, end: min(recorded.start, wanted.end) })
-  }
-
-  if recorded.end < wanted.end {
-    missing.push(Span { start: max(recorded.end, wanted.start), end: wanted.end })
-  }
-
+  (start, end) = (recorded[0].start, recorded[recorded.size - 1].end)
+  if wanted.start < start { missing.push(Span { start: wanted.start, end: start }) }
+  missing.append(gaps_between(recorded))
+  if end < wanted.end { missing.push(Span { start: end, end: wanted.end }) }
   missing
+}
+
+// One may end just as the next starts.
+pub spec fn are_in_sequence(spans: [Span]) -> Bool {
+  every later in 0..spans.size {
+    every earlier in 0..later { spans[earlier].end <= spans[later].start }
+  }
 }
 
 // Returns the curve upside down, so that code for its highs can also find its lows.

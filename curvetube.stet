@@ -3,7 +3,7 @@
 pub module
 
 import ./ceiling { Ceiling }
-import ./curve { upside_down }
+import ./curve { are_in_sequence, upside_down }
 import ./excursions { are_in_order, find_excursions, is_reported }
 import ./steps { measure }
 import ./verdict { samples_in_their_boxes_stay_under, stays_under }
@@ -123,8 +123,10 @@ pub fn Report.passes(self) -> Bool { @excursions.is_empty() and @missing.is_empt
 
 // Says whether a recording is inside, for all of the time that it shares with the tube.
 pub spec fn Tube.holds(self, recording: Curve) -> Bool {
-  stays_under(@upper, recording.samples)
-    and stays_under(@mirrored_lower, upside_down(recording.samples))
+  every stretch in recording.stretches {
+    stays_under(@upper, recording.samples_in(stretch))
+      and stays_under(@mirrored_lower, upside_down(recording.samples_in(stretch)))
+  }
 }
 
 // Says whether each sample that's outside the tube is in an excursion, and so fails.
@@ -146,8 +148,7 @@ pub spec fn Tube.keeps_to_shared_time(self, recording: Curve, excursions: [Excur
   every each in excursions {
     @span.has(each.start)
       and @span.has(each.end)
-      and recording.covers(each.start)
-      and recording.covers(each.end)
+      and recording.covers_all(Span { start: each.start, end: each.end })
   }
 }
 
@@ -164,7 +165,8 @@ pub spec fn is_near(samples: [Sample], reference: [Sample], tolerance: Tolerance
 pub fn Tube.check(self, recording: Curve) -> Report {
   claim are_in_order(result.excursions)
   claim result.excursions.is_empty() == @holds(recording)
-  claim if is_near(recording.samples, @reference.samples, @tolerance) {
+  claim if recording.stretches.size == 1
+      and is_near(recording.samples, @reference.samples, @tolerance) {
     result.excursions.is_empty()
   } by {
     samples_in_their_boxes_stay_under(@upper, recording.samples)
@@ -186,9 +188,8 @@ pub fn Tube.check(self, recording: Curve) -> Report {
     }
   }
 
-  claim if recording.covers(@span.start) and recording.covers(@span.end) {
-    result.missing.is_empty()
-  }
+  claim result.missing.is_empty() == recording.covers_all(@span)
+  claim are_in_sequence(result.missing)
 
   claim identical(result.steps.map(each => each.step), @marked())
   claim every each in result.steps {
@@ -214,8 +215,13 @@ fn Tube.excursions_of(self, recording: Curve) -> List<Excursion> {
   claim @has_reported(recording, result)
   claim @keeps_to_shared_time(recording, result)
 
-  recorded = recording.span() else return []
-  shared = Span { start: max(@span.start, recorded.start), end: min(@span.end, recorded.end) }
-  if shared.start > shared.end { return [] }
-  find_excursions(@upper, @mirrored_lower, recording.samples, recording.mirrored().samples, shared)
+  mirrored = recording.mirrored()
+  var found = List<Excursion>()
+  for stretch in recording.stretches_during(@span) {
+    shared = Span { start: max(@span.start, stretch.start), end: min(@span.end, stretch.end) }
+    (samples, flipped) = (recording.samples_in(stretch), mirrored.samples_in(stretch))
+    found.append(find_excursions(@upper, @mirrored_lower, samples, flipped, shared))
+  }
+
+  found
 }

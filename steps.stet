@@ -1,7 +1,7 @@
 // Rise time, overshoot and settling time.
 
 import ./corner { Corner }
-import ./curve { Curve, Sample, differences_are_finite, is_in_range, is_valid }
+import ./curve { Curve, Sample, Span, differences_are_finite, is_in_range, is_valid }
 import ./exact { least_positive }
 import ./line { Line, interpolate }
 
@@ -44,7 +44,7 @@ pub data Response {
 }
 
 pub spec fn Step.is_covered_by(self, curve: Curve) -> Bool {
-  curve.covers(@start) and curve.covers(@end)
+  curve.covers_all(Span { start: @start, end: @end })
 }
 
 spec fn Step.has(self, sample: Sample) -> Bool { @start <= sample.time < @end }
@@ -70,14 +70,15 @@ spec fn Step.is_in_band(self, corner: Corner) -> Bool {
     and not corner.is_above(corner.moved_to(@to + margin))
 }
 
-// Returns none unless the curve covers the whole step, since the rest could hold a higher peak.
+// Returns none unless one unbroken stretch has the whole step, since the rest could hold a higher
+// peak.
 pub fn measure(curve: Curve, step: Step) -> Response? {
   require step.is_valid()
 
   claim (result is not none) == step.is_covered_by(curve)
   claim if result is some(response) { response.is_true_of(curve, step) }
 
-  recorded = try curve.span()
+  recorded = try curve.stretches_during(Span { start: step.start, end: step.end }).first()
   if step.start < recorded.start or recorded.end < step.end { return none }
 
   window = window_of(curve, step)
