@@ -189,6 +189,14 @@ pub spec fn Span.has(self, time: F64) -> Bool { @start <= time <= @end }
 
 pub spec fn Span.meets(self, other: Span) -> Bool { @start <= other.end and other.start <= @end }
 
+pub spec fn Span.is_span_of(self, samples: [Sample]) -> Bool {
+  samples.size > 0 and samples[0].time == @start and samples[samples.size - 1].time == @end
+}
+
+pub spec fn Curve.has_stretch(self, span: Span) -> Bool {
+  any stretch in @stretches { identical(stretch, span) }
+}
+
 pub spec fn Curve.covers(self, time: F64) -> Bool {
   any stretch in @stretches { stretch.has(time) }
 }
@@ -203,9 +211,7 @@ internal fn Curve.stretches_during(self, span: Span) -> [Span] {
   require span.start <= span.end
 
   claim are_apart(result)
-  claim every each in result {
-    each.meets(span) and any stretch in @stretches { identical(stretch, each) }
-  }
+  claim every each in result { each.meets(span) and @has_stretch(each) }
 
   claim every stretch in @stretches {
     if stretch.meets(span) {
@@ -263,13 +269,16 @@ pub spec fn are_in_sequence(spans: [Span]) -> Bool {
 
 // Returns the curve upside down, so that code for its highs can also find its lows.
 pub fn Curve.mirrored(self) -> Curve {
-  claim identical(result.samples[..], upside_down(@samples))
-  claim identical(result.stretches, @stretches)
+  claim result.is_mirror_of(self)
 
   Curve {
     samples: @samples.map(sample => Sample { time: sample.time, value: -sample.value }),
     stretches: @stretches,
   }
+}
+
+pub spec fn Curve.is_mirror_of(self, other: Curve) -> Bool {
+  identical(@samples[..], upside_down(other.samples)) and identical(@stretches, other.stretches)
 }
 
 pub spec fn upside_down(samples: [Sample]) -> [Sample] {

@@ -2,11 +2,11 @@
 
 pub module
 
-import ./ceiling { Ceiling }
-import ./curve { are_in_sequence, upside_down }
-import ./excursions { are_in_order, find_excursions, is_reported }
+import ./ceiling
+import ./curve { are_gaps_between, are_in_sequence }
+import ./excursions { are_in_order }
+import ./section { Section, keep_to }
 import ./steps { measure }
-import ./verdict { samples_in_their_boxes_stay_under, stays_under }
 
 pub type Sample = curve.Sample
 pub type Span = curve.Span
@@ -18,12 +18,12 @@ pub type Excursion = excursions.Excursion
 pub type Step = steps.Step
 pub type Response = steps.Response
 
-// Every point that's within the tolerance of some point of the reference, in both time and value,
-// from the reference's first sample to its last.
+// Every point that's within the tolerance of some point of the reference, in both time and value.
+// Each unbroken stretch of the reference has a section of its own, and there's no tube in between.
 pub type Tube {
-  pub readonly span: Span,
-  internal readonly upper: Ceiling,
-  internal readonly mirrored_lower: Ceiling,
+  pub readonly span: Span,  // From the reference's first sample to its last.
+  internal readonly sections: List<Section>,
+  unjudged: List<Span>,
   marks: List<Mark>,
 
   // What the tube was made from, which only claims can read.
@@ -31,8 +31,10 @@ pub type Tube {
   pub readonly tolerance: ProofOnly<Tolerance>,
 } where span.start <= span.end
   claim @tolerance.is_valid() and @span == @reference.span()
-  claim @upper.is_over(@reference.samples, @tolerance)
-  claim @mirrored_lower.is_over(upside_down(@reference.samples), @tolerance)
+  claim @sections.size == @reference.stretches.size and every i, section in @sections {
+    section.is_around(@reference, @reference.stretches[i], @tolerance)
+  }
+  claim are_gaps_between(@unjudged, @reference.stretches)
   claim every mark in @marks { mark.reference.is_true_of(@reference, mark.step) }
 
 pub spec fn Tube.marked(self) -> [Step] { @marks.map(mark => mark.step) }
@@ -60,10 +62,7 @@ pub TubeError is Shown {
 // An empty reference is refused, since every recording would pass against it.
 pub fn Tube.new(reference: Curve, tolerance: Tolerance, marked: [Step] = []) -> Tube
     fails TubeError {
-  claim if succeeds {
-    every time: F64 { result.span.has(time) == reference.covers(time) }
-  }
-
+  claim if succeeds { result.span.is_span_of(reference.samples) }
   claim if succeeds {
     identical(result.reference, reference)
       and identical(result.tolerance, tolerance)
@@ -90,10 +89,11 @@ pub fn Tube.new(reference: Curve, tolerance: Tolerance, marked: [Step] = []) -> 
     marks.push(Mark { step, reference: response })
   }
 
+  mirrored = reference.mirrored()
   Tube {
     span,
-    upper: Ceiling(reference.samples, tolerance),
-    mirrored_lower: Ceiling(reference.mirrored().samples, tolerance),
+    sections: reference.stretches.map(stretch => Section(reference, mirrored, stretch, tolerance)),
+    unjudged: reference.dropouts(),
     marks,
     reference: proof_only(reference),
     tolerance: proof_only(tolerance),
@@ -103,81 +103,48 @@ pub fn Tube.new(reference: Curve, tolerance: Tolerance, marked: [Step] = []) -> 
 // The values that a tube allows at one time, including both ends.
 pub data Band { low: F64, high: F64 }
 
-// Returns the tube's edges, as for a plot, or none outside the reference's span.
+// Returns the tube's edges, as for a plot, or none outside the reference or in one of its dropouts.
 pub fn Tube.band_at(self, time: F64) -> Band? {
-  if not (@span.start <= time <= @span.end) { return none }
-  Band { low: -@mirrored_lower.value_at(time), high: @upper.value_at(time) }
+  claim (result is not none) == @reference.covers(time)
+
+  section = try @sections.get(@sections.partition_point(each => each.span.end < time))
+  if not (section.span.start <= time) { return none }
+  Band { low: -section.mirrored_lower.value_at(time), high: section.upper.value_at(time) }
 }
 
 pub data Report {
   excursions: List<Excursion>,  // In time order. One may end just as the next starts.
-  missing: List<Span>,          // The parts of the tube's span that the recording doesn't cover.
-  steps: List<StepReport>,      // In the order they were marked.
+  missing: List<Span>,  // What the reference covers and the recording doesn't, in time order.
+  unjudged: List<Span>,  // The reference's dropouts, in time order.
+  steps: List<StepReport>,  // In the order they were marked.
 }
 
 // `recording` is none if any of the step's time is missing.
 pub data StepReport { step: Step, reference: Response, recording: Response? }
 
-// The steps are only measured, and don't count here.
+// Unjudged time doesn't count here, and nor do the steps, which are only measured.
 pub fn Report.passes(self) -> Bool { @excursions.is_empty() and @missing.is_empty() }
 
 // Says whether a recording is inside, for all of the time that it shares with the tube.
 pub spec fn Tube.holds(self, recording: Curve) -> Bool {
-  every stretch in recording.stretches {
-    stays_under(@upper, recording.samples_in(stretch))
-      and stays_under(@mirrored_lower, upside_down(recording.samples_in(stretch)))
-  }
+  every section in @sections { section.holds(recording) }
 }
 
-// Says whether each sample that's outside the tube is in an excursion, and so fails.
-pub spec fn Tube.has_reported(self, recording: Curve, excursions: [Excursion]) -> Bool {
-  (every sample in recording.samples {
-    if @span.has(sample.time) and @upper.is_under(sample) {
-      is_reported(excursions, sample.time, :above)
-    }
-  })
-    and every sample in upside_down(recording.samples) {
-      if @span.has(sample.time) and @mirrored_lower.is_under(sample) {
-        is_reported(excursions, sample.time, :below)
-      }
-    }
-}
-
-// Says whether each excursion is in time that both the tube and the recording cover.
-pub spec fn Tube.keeps_to_shared_time(self, recording: Curve, excursions: [Excursion]) -> Bool {
-  every each in excursions {
-    @span.has(each.start)
-      and @span.has(each.end)
-      and recording.covers_all(Span { start: each.start, end: each.end })
-  }
-}
-
-// Says whether each sample is within both allowances of the reference's sample at the same index.
-pub spec fn is_near(samples: [Sample], reference: [Sample], tolerance: Tolerance) -> Bool {
-  samples.size == reference.size and every i, sample in samples {
-    reference[i].time - tolerance.time <= sample.time <= reference[i].time + tolerance.time
-      and sample.value <= reference[i].value + tolerance.value
-      and -sample.value <= -reference[i].value + tolerance.value
-  }
-}
-
-// Any part of the recording that's before or after the tube's span isn't judged.
+// Any part of the recording that the reference doesn't cover isn't judged.
 pub fn Tube.check(self, recording: Curve) -> Report {
   claim are_in_order(result.excursions)
   claim result.excursions.is_empty() == @holds(recording)
-  claim if recording.stretches.size == 1
-      and is_near(recording.samples, @reference.samples, @tolerance) {
+  claim if every section in @sections { section.is_followed_by(recording) } {
     result.excursions.is_empty()
-  } by {
-    samples_in_their_boxes_stay_under(@upper, recording.samples)
-    samples_in_their_boxes_stay_under(@mirrored_lower, upside_down(recording.samples))
   }
 
-  claim @has_reported(recording, result.excursions)
-  claim @keeps_to_shared_time(recording, result.excursions)
-  claim every span in result.missing { @span.start <= span.start <= span.end <= @span.end }
+  claim every section in @sections { section.has_reported(recording.samples, result.excursions) }
+  claim keep_to(result.excursions, @reference) and keep_to(result.excursions, recording)
+
+  claim are_in_sequence(result.missing)
+  claim every span in result.missing { span.start <= span.end and @reference.covers_all(span) }
   claim every time: F64 {
-    if @span.has(time) and not recording.covers(time) {
+    if @reference.covers(time) and not recording.covers(time) {
       not result.passes() and any span in result.missing { span.has(time) }
     }
   }
@@ -188,8 +155,9 @@ pub fn Tube.check(self, recording: Curve) -> Report {
     }
   }
 
-  claim result.missing.is_empty() == recording.covers_all(@span)
-  claim are_in_sequence(result.missing)
+  claim result.missing.is_empty()
+    == every stretch in @reference.stretches { recording.covers_all(stretch) }
+  claim are_gaps_between(result.unjudged, @reference.stretches)
 
   claim identical(result.steps.map(each => each.step), @marked())
   claim every each in result.steps {
@@ -200,7 +168,8 @@ pub fn Tube.check(self, recording: Curve) -> Report {
 
   Report {
     excursions: @excursions_of(recording),
-    missing: recording.missing_from(@span),
+    missing: @missing_in(recording),
+    unjudged: @unjudged,
     steps: @marks.map(mark => StepReport {
       step: mark.step,
       reference: mark.reference,
@@ -212,16 +181,17 @@ pub fn Tube.check(self, recording: Curve) -> Report {
 fn Tube.excursions_of(self, recording: Curve) -> List<Excursion> {
   claim are_in_order(result)
   claim result.is_empty() == @holds(recording)
-  claim @has_reported(recording, result)
-  claim @keeps_to_shared_time(recording, result)
+  claim every section in @sections { section.has_reported(recording.samples, result) }
+  claim keep_to(result, @reference) and keep_to(result, recording)
 
   mirrored = recording.mirrored()
   var found = List<Excursion>()
-  for stretch in recording.stretches_during(@span) {
-    shared = Span { start: max(@span.start, stretch.start), end: min(@span.end, stretch.end) }
-    (samples, flipped) = (recording.samples_in(stretch), mirrored.samples_in(stretch))
-    found.append(find_excursions(@upper, @mirrored_lower, samples, flipped, shared))
-  }
-
+  for section in @sections { found.append(section.excursions_of(recording, mirrored)) }
   found
+}
+
+fn Tube.missing_in(self, recording: Curve) -> List<Span> {
+  var missing = List<Span>()
+  for section in @sections { missing.append(recording.missing_from(section.span)) }
+  missing
 }

@@ -2,8 +2,9 @@
 
 import ./ceiling { Tolerance, top_of }
 import ./curve { Curve, Sample, is_in_range, upside_down }
-import ./curvetube { Step, Tube, is_near }
+import ./curvetube { Step, Tube }
 import ./overrun_laws { overruns_are_lawful }
+import ./section { Section, is_near }
 import ./widening {
   a_curve_stays_under_a_wider_ceiling, is_wider, wider_allowances_make_a_wider_ceiling,
 }
@@ -28,8 +29,6 @@ pub proof fn a_curve_passes_against_itself(curve: Curve, tolerance: Tolerance, s
   claim if Tube.new(curve, tolerance, steps) returns tube and tube.check(curve) returns report {
     report.passes()
   }
-
-  prove if tolerance.is_valid() { is_near(curve.samples, curve.samples, tolerance) }
 }
 
 // What "outside" comes to in the simplest case, where it takes no arithmetic on slopes.
@@ -40,19 +39,13 @@ pub proof fn a_sample_too_far_from_a_steady_reference_fails(
   i: Int,
 ) {
   require every sample in tube.reference.samples { sample.value == level }
-  require 0 <= i < recording.samples.size, tube.span.has(recording.samples[i].time)
+  require 0 <= i < recording.samples.size, tube.reference.covers(recording.samples[i].time)
 
   spec value = recording.samples[i].value
   claim if (value > level + tube.tolerance.value or -value > -level + tube.tolerance.value)
       and tube.check(recording) returns report {
     not report.passes()
   }
-
-  spec (point, flipped) = (recording.samples[i], upside_down(recording.samples)[i])
-  prove every top in tube.upper.tops { top.value == level + tube.tolerance.value }
-  prove every top in tube.mirrored_lower.tops { top.value == -level + tube.tolerance.value }
-  prove if value > level + tube.tolerance.value { tube.upper.is_under(point) }
-  prove if -value > -level + tube.tolerance.value { tube.mirrored_lower.is_under(flipped) }
 }
 
 pub spec fn is_widened(wide: Tube, narrow: Tube) -> Bool {
@@ -62,12 +55,14 @@ pub spec fn is_widened(wide: Tube, narrow: Tube) -> Bool {
 }
 
 // With `a_wider_ceiling_is_nowhere_lower`, this shows that neither edge ever moves in.
-pub proof fn widening_widens_both_ceilings(narrow: Tube, wide: Tube) {
-  require is_widened(wide, narrow)
+pub proof fn widening_widens_both_ceilings(narrow: Section, wide: Section) {
+  require identical(wide.reference, narrow.reference)
+  require narrow.tolerance.time <= wide.tolerance.time,
+    narrow.tolerance.value <= wide.tolerance.value
 
   claim is_wider(wide.upper, narrow.upper) and is_wider(wide.mirrored_lower, narrow.mirrored_lower)
 
-  spec (samples, small, large) = (narrow.reference.samples, narrow.tolerance, wide.tolerance)
+  spec (samples, small, large) = (narrow.reference, narrow.tolerance, wide.tolerance)
   wider_allowances_make_a_wider_ceiling(samples, narrow.upper, small, wide.upper, large)
   wider_allowances_make_a_wider_ceiling(
     upside_down(samples),
@@ -92,11 +87,29 @@ pub proof fn widening_never_turns_a_pass_into_a_failure(
     after.passes()
   }
 
+  prove every i, section in narrow.sections {
+    if section.holds(recording) { wide.sections[i].holds(recording) }
+  } by {
+    a_wider_section_holds_as_much(section, wide.sections[i], recording)
+  }
+}
+
+proof fn a_wider_section_holds_as_much(narrow: Section, wide: Section, recording: Curve) {
+  require overruns_are_lawful(), identical(wide.reference, narrow.reference)
+  require narrow.tolerance.time <= wide.tolerance.time,
+    narrow.tolerance.value <= wide.tolerance.value
+  require narrow.holds(recording)
+
+  claim wide.holds(recording)
+
   widening_widens_both_ceilings(narrow, wide)
-  if narrow.holds(recording) {
-    a_curve_stays_under_a_wider_ceiling(recording.samples, narrow.upper, wide.upper)
+  prove every stretch in recording.stretches {
+    wide.holds_stretch(recording.samples_in(stretch))
+  } by {
+    spec samples = recording.samples_in(stretch)
+    a_curve_stays_under_a_wider_ceiling(samples, narrow.upper, wide.upper)
     a_curve_stays_under_a_wider_ceiling(
-      upside_down(recording.samples),
+      upside_down(samples),
       narrow.mirrored_lower,
       wide.mirrored_lower,
     )
