@@ -2,11 +2,12 @@
 // code. The curves are on a small grid, so that ties, jumps and exact touches are common, or are
 // nudged off one, so that near misses are.
 
-import curvetube { Side }
+import curvetube { Excursion, Side, Tolerance, Tube }
 import random
 import ./fraction { Fraction }
 import ./grid { Point, random_points, scaled, units, values_at }
-import ./helpers { curve_of, tube_of }
+import ./helpers { curve_of, ends_of, tube_of }
+import ./logs { Logbook, random_logbook }
 
 data Case { reference: List<Point>, actual: List<Point>, time: Int, value: Int }
 
@@ -162,10 +163,13 @@ fn expect_agreement(case: Case, second: F64, volt: F64, margin: Margin) {
   reference = scaled(case.reference, second, volt)
   tube = tube_of(reference, time: F64(case.time) * second, value: F64(case.value) * volt)
   report = tube.check(curve_of(scaled(case.actual, second, volt)))
+  expect_strays([case], report.excursions, second, volt, margin)
+}
 
+fn expect_strays(cases: [Case], excursions: [Excursion], second: F64, volt: F64, margin: Margin) {
   for side in Side.all {
-    expected = case.seen_from(side).strays_above()
-    found = report.excursions.filter(each => each.side == side)
+    expected = cases.flat_map(case => case.seen_from(side).strays_above())
+    found = excursions.filter(each => each.side == side)
     expect found.size == expected.size
     for i, excursion in found {
       expect (excursion.start / second).is_near(expected[i].start().float(), margin.time)
@@ -272,5 +276,63 @@ test "the tube's edges agree with the model" (seed: Int) {
     expect tube.band_at(time.float()) is some(band)
       and band.high == case.highest_allowed(time).float()
       and band.low == -case.seen_from(:below).highest_allowed(time).float()
+  }
+}
+
+test "with dropouts, each two unbroken stretches are judged as they would be alone" (seed: Int) {
+  var rng = random.new(seed)
+  for _ in 0..10 {
+    reference = random_logbook(edit rng)
+    actual = random_logbook(edit rng)
+    if reference.good_points().is_empty() { continue }
+
+    (time, value) = ([0, 1, 3, 20][rng.below(4)], rng.below(3))
+    (second, volt) = (units()[rng.below(4)], units()[rng.below(4)])
+    tolerance = Tolerance { time: F64(time) * second, value: F64(value) * volt }
+    found = Tube.new(reference.curve(second, volt), tolerance).check(actual.curve(second, volt))
+    cases = reference.stretches().flat_map(stretch => {
+      actual.stretches().map(other => Case { reference: stretch, actual: other, time, value })
+    })
+
+    expect_strays(cases, found.excursions, second, volt, Margin { time: 1e-12, depth: 1e-12 })
+  }
+}
+
+// Tries each whole time and each halfway between two, and joins the runs that are missing.
+fn missing_spans(reference: Logbook, actual: Logbook) -> List<(F64, F64)> {
+  var spans = List<(F64, F64)>(), was_missing = false
+  for half in 0..=2 * reference.entries[reference.entries.size - 1].point.time {
+    time = F64(half) / 2
+    is_missing = reference.covers(time) and not actual.covers(time)
+    if is_missing and not was_missing { spans.push((time.floor(), time)) }
+    if is_missing { spans[spans.size - 1].1 = time.ceil() }
+    was_missing = is_missing
+  }
+
+  spans
+}
+
+test "dropouts, missing and unjudged time, and the band agree with the model" (seed: Int) {
+  var rng = random.new(seed)
+  reference = random_logbook(edit rng)
+  actual = random_logbook(edit rng)
+  dropouts = reference.dropouts().map(((start, end)) => (F64(start), F64(end)))
+  expect ends_of(reference.curve().dropouts()) == dropouts
+  if reference.good_points().is_empty() { return }
+
+  tube = Tube.new(reference.curve(), Tolerance { time: 3, value: 1 })
+  report = tube.check(actual.curve())
+  expect ends_of(report.unjudged) == dropouts
+  expect ends_of(report.missing) == missing_spans(reference, actual)
+
+  for half in -1..200 {
+    expect (tube.band_at(F64(half) / 2) is not none) == reference.covers(F64(half) / 2)
+  }
+
+  for stretch in reference.stretches() {
+    alone = tube_of(scaled(stretch, 1, 1), time: 3, value: 1)
+    for half in 2 * stretch[0].time..=2 * stretch[stretch.size - 1].time {
+      expect tube.band_at(F64(half) / 2) == alone.band_at(F64(half) / 2)
+    }
   }
 }

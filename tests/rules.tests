@@ -2,7 +2,7 @@
 
 import curvetube { Curve, Sample, Step, Tolerance, Tube }
 import random
-import ./helpers { curve_of, tube_of }
+import ./helpers { curve_of, lost, tube_of }
 
 // The samples are uneven, and some are only a rounding apart or at the same time.
 fn random_curve(edit rng: random.Rng, second: F64 = 1, volt: F64 = 1) -> Curve {
@@ -18,11 +18,23 @@ fn random_curve(edit rng: random.Rng, second: F64 = 1, volt: F64 = 1) -> Curve {
   Curve.new(times.sorted().map(time => Sample { time, value: (2 * rng.float() - 1) * volt }))
 }
 
+// Loses some readings, but never the first or last.
+fn with_dropouts(edit rng: random.Rng, curve: Curve) -> Curve {
+  var readings = copy curve.samples
+  for edit reading in readings[1..readings.size - 1] {
+    if rng.chance(0.2) { reading.value = lost }
+  }
+
+  longest_pause = rng.float() * readings[readings.size - 1].time
+  Curve.new(readings, nan_is_lost: true, longest_pause: longest_pause)
+}
+
 test "a curve passes against itself" (seed: Int) {
   var rng = random.new(seed)
   second = each(1e-320, 1.0, 1e300)
   volt = each(1e-320, 1.0, 1e300)
-  curve = random_curve(edit rng, second, volt)
+  unbroken = random_curve(edit rng, second, volt)
+  curve = each(unbroken, with_dropouts(edit rng, unbroken))
   for time in [0, 1e-17, 1e-16, rng.float(), 1] {
     for value in [0, 1e-16, 1] {
       tube = Tube.new(curve, Tolerance { time: time * second, value: value * volt })
@@ -44,6 +56,22 @@ test "widening by the least amount never turns a pass into a failure" (seed: Int
   var rng = random.new(seed)
   reference = random_curve(edit rng)
   recording = random_curve(edit rng)
+  expect_widening_to_be_safe(edit rng, reference, recording)
+}
+
+// The recording has the reference's dropouts or none, since otherwise it would never pass.
+test "nor does it if the curves have dropouts" (seed: Int) {
+  var rng = random.new(seed)
+  unbroken = random_curve(edit rng)
+  moved = Curve.new(unbroken.samples.map(sample => Sample { ..sample, value: rng.float() }))
+  var twin = copy rng
+  reference = with_dropouts(edit rng, unbroken)
+  recording = each(with_dropouts(edit twin, moved), random_curve(edit rng))
+  expect Tube.new(reference, Tolerance { time: 0, value: 2 }).check(recording).passes()
+  expect_widening_to_be_safe(edit rng, reference, recording)
+}
+
+fn expect_widening_to_be_safe(edit rng: random.Rng, reference: Curve, recording: Curve) {
   start = Tolerance { time: rng.float() / 8, value: rng.float() }
   widens_time = rng.chance(0.5)
 

@@ -6,6 +6,7 @@ import random
 import ./fraction { Fraction }
 import ./grid { Point, random_points, scaled, units, values_at }
 import ./helpers { curve_of }
+import ./logs { random_logbook }
 
 // The shares are in eighths, so that an F64 holds each level exactly.
 data Mark { start: Int, end: Int, from: Int, to: Int, rise_from: Int, rise_to: Int, band: Int }
@@ -179,5 +180,28 @@ test "overshoot and settling agree with the model where values between samples r
     expect response.peak.time == peak.time.float()
     expect response.overshoot == peak.progress.sub(Fraction(1)).max(Fraction(0)).float()
     expect agrees(response.settling_time, 1, mark.settling_time(readings))
+  }
+}
+
+test "a step is measured, or accepted in a reference, just when no dropout is in it" (seed: Int) {
+  var rng = random.new(seed)
+  log = random_logbook(edit rng)
+  (curve, tolerance) = (log.curve(), Tolerance { time: 1, value: 1 })
+  steady = curve_of([(0, 0), (100, 0)])
+  for _ in 0..20 {
+    first = rng.below(30)
+    mark = random_mark(edit rng, first, first + 8)
+    step = mark.in_units(1, 1)
+    response = Tube.new(steady, tolerance, [step]).check(curve).steps[0].recording
+    is_broken = log.dropouts().any(((start, end)) => start < mark.end and mark.start < end)
+    if log.covers(step.start) and log.covers(step.end) and not is_broken {
+      mark.expect_measured(response else panic("it's covered"), log.good_points(), 1, 1)
+      expect Tube.new(curve, tolerance, [step]).check(steady).steps[0].reference == response
+    } else {
+      expect response is none
+      if not log.good_points().is_empty() {
+        expect Tube.new(curve, tolerance, [step]) fails :step_outside_reference(0)
+      }
+    }
   }
 }
