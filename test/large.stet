@@ -1,6 +1,6 @@
 // Checks curves of a million samples, in the shapes that cost the most, and prints each time.
 
-import curvetube { Curve, Report, Sample, Step, Tolerance, Tube }
+import curvetube { Curve, Report, Sample, Span, Step, Tolerance, Tube }
 import random
 
 const size = 1_000_000
@@ -32,7 +32,40 @@ fn insist(holds: Bool) {
   if not holds { panic("that result is wrong") }
 }
 
+fn timed_with_dropouts(title: Str, reference: Curve, recording: Curve) -> Report {
+  started = Clock.monotonic()
+  report = Tube.new(reference, Tolerance { time: 0.5, value: 1 }).check(recording)
+  counts = "{report.missing.size} missing and {report.unjudged.size} unjudged"
+  Console.print("{title}: {counts} in {Clock.monotonic() - started}")
+  report
+}
+
+// Work that went over one curve again for each dropout in the other would take hours here.
+fn check_dropouts() {
+  steady = curve_of(0, _ => 0)
+  readings = List.filled_by(size, i => Sample {
+    time: F64(i),
+    value: if i % 10 == 5 { F64.nan() } else { 0 },
+  })
+
+  lossy = Curve.new(readings, nan_is_lost: true)
+  gaps = List.filled_by(size / 10, i => Span { start: F64(10 * i + 4), end: F64(10 * i + 6) })
+
+  itself = timed_with_dropouts("lossy, against itself", lossy, lossy)
+  insist(itself.passes() and itself.unjudged == gaps)
+  insist(timed_with_dropouts("lossy reference", lossy, steady).passes())
+  insist(timed_with_dropouts("lossy recording", steady, lossy).missing == gaps)
+  ends = Curve.from_columns([0, 999_999], [0, 0])
+  insist(timed_with_dropouts("lossy, against two samples", ends, lossy).missing == gaps)
+
+  lone = Curve.new(steady.samples, longest_pause: 0)
+  insist(timed_with_dropouts("lone readings, against themselves", lone, lone).passes())
+  insist(timed_with_dropouts("lone readings", steady, lone).missing.size == size - 1)
+}
+
 fn main() {
+  check_dropouts()
+
   reference = curve_of(0, wave)
   late = curve_of(0.3, time => wave(max(0, time - 2)))
   usual = Tolerance { time: 2.5, value: 0.01 }
