@@ -90,8 +90,14 @@ pub fn Curve.new(
     if index > 0 and reading.time < readings[index - 1].time { fail :out_of_order(index) }
   }
 
+  // Nothing can break this curve, which saves going over it again.
+  if not nan_is_lost and longest_pause is none and not readings.is_empty() {
+    whole = Span { start: readings[0].time, end: readings[readings.size - 1].time }
+    return Curve { samples: readings, stretches: [whole] }
+  }
+
   stretches = find_stretches(readings, longest_pause)
-  if nan_is_lost { readings.retain(reading => not reading.is_lost()) }
+  readings.retain(reading => not reading.is_lost())
   Curve { samples: readings, stretches }
 }
 
