@@ -20,6 +20,10 @@ pub fn Corner.moved_to(self, value: F64) -> Corner { Corner.at(Sample { ..@point
 
 // Rounding never swaps two values, so only a tie needs exact arithmetic.
 pub fn Corner.is_above(self, other: Corner) -> Bool {
+  claim if @point.value > other.point.value { result }
+  claim if @point.value < other.point.value { not result }
+  claim if @slope is none and other.slope is none { result == (@point.value > other.point.value) }
+
   if @point.value != other.point.value or (@slope is none and other.slope is none) {
     return @point.value > other.point.value
   }

@@ -1,5 +1,7 @@
 // Signals, as samples that are joined by straight lines, except across a dropout.
 
+part proofs/curve
+
 // The limit leaves room to add and subtract a few numbers without overflowing an F64.
 const largest_number = 1e300
 
@@ -121,9 +123,21 @@ pub fn Curve.from_columns(
 fn Sample.is_lost(self) -> Bool { @value.is_nan() }
 
 fn find_stretches(readings: [Sample], longest_pause: F64?) -> List<Span> {
+  proved require are_acceptable(readings, true, longest_pause)
+
+  claim are_stretches_up_to(result, readings, readings.size)
+  claim joins_up_to(result, readings, longest_pause, readings.size)
+
   longest = longest_pause else F64.infinity()
   var stretches = List<Span>()
   for index, reading in readings {
+    invariant are_stretches_up_to(stretches, readings, index)
+    invariant joins_up_to(stretches, readings, longest_pause, index)
+    invariant every stretch in stretches { index > 0 and stretch.end <= readings[index - 1].time }
+    invariant if index > 0 and not readings[index - 1].is_lost() {
+      stretches.size > 0 and stretches[stretches.size - 1].end == readings[index - 1].time
+    }
+
     if reading.is_lost() { continue }
     if edit stretches.last() is some(stretch) {
       pause = reading.time - stretch.end
@@ -178,17 +192,16 @@ pub fn Curve.span(self) -> Span? {
 pub fn Curve.dropouts(self) -> List<Span> {
   claim are_gaps_between(result, @stretches)
 
-  gaps_between(@stretches)
+  if @stretches.is_empty() { return [] }
+  List.filled_by(@stretches.size - 1, i => Span {
+    start: @stretches[i].end,
+    end: @stretches[i + 1].start,
+  })
 }
 
 pub spec fn are_gaps_between(gaps: [Span], spans: [Span]) -> Bool {
   gaps.size == max(spans.size - 1, 0)
     and every i, gap in gaps { gap.start == spans[i].end and gap.end == spans[i + 1].start }
-}
-
-fn gaps_between(spans: [Span]) -> List<Span> {
-  if spans.is_empty() { return [] }
-  List.filled_by(spans.size - 1, i => Span { start: spans[i].end, end: spans[i + 1].start })
 }
 
 pub spec fn Span.has(self, time: F64) -> Bool { @start <= time <= @end }
@@ -231,8 +244,18 @@ internal fn Curve.stretches_during(self, span: Span) -> [Span] {
 }
 
 internal fn Curve.samples_in(self, stretch: Span) -> [Sample] {
+  require stretch.start <= stretch.end
+
+  claim is_valid(result) and if @has_stretch(stretch) { stretch.is_span_of(result) }
+  claim every sample in @samples {
+    if stretch.has(sample.time) {
+      any each in result { identical(each, sample) }
+    }
+  }
+
   first = @samples.partition_point(sample => sample.time < stretch.start)
-  @samples[first..][..@samples[first..].partition_point(sample => sample.time <= stretch.end)]
+  end = @samples.partition_point(sample => sample.time <= stretch.end)
+  @samples[first..end]
 }
 
 // Returns the parts of `wanted` that are before the first sample, in a dropout or after the last
@@ -258,11 +281,35 @@ pub fn Curve.missing_from(self, wanted: Span) -> List<Span> {
   recorded = @stretches_during(wanted)
   if recorded.is_empty() { return [wanted] }
 
-  var missing = List<Span>()
-  (start, end) = (recorded[0].start, recorded[recorded.size - 1].end)
-  if wanted.start < start { missing.push(Span { start: wanted.start, end: start }) }
-  missing.append(gaps_between(recorded))
-  if end < wanted.end { missing.push(Span { start: end, end: wanted.end }) }
+  var missing = List<Span>(), start = wanted.start
+  for i, stretch in recorded {
+    invariant start == if i == 0 { wanted.start } else { recorded[i - 1].end }
+    invariant if i == 0 {
+      missing.is_empty()
+    } else {
+      missing.is_empty() == (i == 1 and recorded[0].start <= wanted.start)
+    }
+
+    invariant are_in_sequence(missing)
+    invariant every span in missing {
+      wanted.start <= span.start <= span.end <= wanted.end and span.end <= start
+    }
+
+    invariant every span in missing {
+      every each in recorded { each.end <= span.start or span.end <= each.start }
+    }
+
+    invariant every time: F64 {
+      if i > 0 and wanted.start <= time <= start and not @covers(time) {
+        any span in missing { span.has(time) }
+      }
+    }
+
+    if start < stretch.start { missing.push(Span { start, end: stretch.start }) }
+    start = stretch.end
+  }
+
+  if start < wanted.end { missing.push(Span { start, end: wanted.end }) }
   missing
 }
 

@@ -5,7 +5,7 @@ pub module
 import ./ceiling
 import ./curve { are_gaps_between, are_in_sequence }
 import ./excursions { are_in_order }
-import ./section { Section, keep_to }
+import ./section { Section, a_section_holds_what_follows_it, joining_loses_nothing, keep_to }
 import ./steps { measure }
 
 pub type Sample = curve.Sample
@@ -136,6 +136,10 @@ pub fn Tube.check(self, recording: Curve) -> Report {
   claim result.excursions.is_empty() == @holds(recording)
   claim if every section in @sections { section.is_followed_by(recording) } {
     result.excursions.is_empty()
+  } by {
+    prove every section in @sections { section.holds(recording) } by {
+      a_section_holds_what_follows_it(section, recording)
+    }
   }
 
   claim every section in @sections { section.has_reported(recording.samples, result.excursions) }
@@ -186,12 +190,61 @@ fn Tube.excursions_of(self, recording: Curve) -> List<Excursion> {
 
   mirrored = recording.mirrored()
   var found = List<Excursion>()
-  for section in @sections { found.append(section.excursions_of(recording, mirrored)) }
+  for i, section in @sections {
+    invariant are_in_order(found) and keep_to(found, @reference) and keep_to(found, recording)
+    invariant every each in found { i > 0 and each.end <= @sections[i - 1].span.end }
+    invariant found.is_empty() == every j in 0..i { @sections[j].holds(recording) }
+    invariant every j in 0..i { @sections[j].has_reported(recording.samples, found) }
+
+    more = section.excursions_of(recording, mirrored)
+    proof joining_loses_nothing(found, more)
+    found.append(more)
+  }
+
   found
 }
 
 fn Tube.missing_in(self, recording: Curve) -> List<Span> {
+  claim are_in_sequence(result)
+  claim every span in result { span.start <= span.end and @reference.covers_all(span) }
+  claim every time: F64 {
+    if @reference.covers(time) and not recording.covers(time) {
+      any span in result { span.has(time) }
+    }
+  }
+
+  claim every span in result {
+    every time: F64 {
+      if span.start < time < span.end { not recording.covers(time) }
+    }
+  }
+
+  claim result.is_empty() == every stretch in @reference.stretches { recording.covers_all(stretch) }
+
+  spec stretches = @reference.stretches
   var missing = List<Span>()
-  for section in @sections { missing.append(recording.missing_from(section.span)) }
+  for i, section in @sections {
+    invariant are_in_sequence(missing)
+    invariant every span in missing { span.start <= span.end and @reference.covers_all(span) }
+    invariant every span in missing { i > 0 and span.end <= stretches[i - 1].end }
+    invariant every j in 0..i {
+      every time: F64 {
+        if stretches[j].has(time) and not recording.covers(time) {
+          any span in missing { span.has(time) }
+        }
+      }
+    }
+
+    invariant every span in missing {
+      every time: F64 {
+        if span.start < time < span.end { not recording.covers(time) }
+      }
+    }
+
+    invariant missing.is_empty() == every j in 0..i { recording.covers_all(stretches[j]) }
+
+    missing.append(recording.missing_from(section.span))
+  }
+
   missing
 }

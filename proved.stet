@@ -29,6 +29,45 @@ pub proof fn a_curve_passes_against_itself(curve: Curve, tolerance: Tolerance, s
   claim if Tube.new(curve, tolerance, steps) returns tube and tube.check(curve) returns report {
     report.passes()
   }
+
+  prove every tube: Tube {
+    if identical(tube.reference, curve) {
+      every section in tube.sections { section.is_followed_by(curve) }
+    }
+  } by {
+    a_reference_follows_its_tube(tube)
+  }
+}
+
+proof fn a_reference_follows_its_tube(tube: Tube) {
+  claim every section in tube.sections { section.is_followed_by(tube.reference) }
+
+  prove every i, section in tube.sections {
+    every j, stretch in tube.reference.stretches {
+      if stretch.meets(section.span) { i == j }
+    }
+  }
+
+  prove every section in tube.sections {
+    is_near(section.reference, section.reference, section.tolerance)
+  }
+}
+
+pub proof fn an_unbroken_recording_near_an_unbroken_reference_has_no_excursion(
+  tube: Tube,
+  recording: Curve,
+) {
+  require tube.reference.stretches.size == 1, recording.stretches.size == 1
+  require is_near(recording.samples, tube.reference.samples, tube.tolerance)
+
+  claim if tube.check(recording) returns report { report.excursions.is_empty() }
+
+  prove identical(recording.samples_in(recording.stretches[0]), recording.samples[..])
+  prove identical(
+    tube.reference.samples_in(tube.reference.stretches[0]),
+    tube.reference.samples[..],
+  )
+  prove every section in tube.sections { section.is_followed_by(recording) }
 }
 
 // What "outside" comes to in the simplest case, where it takes no arithmetic on slopes.
@@ -46,6 +85,31 @@ pub proof fn a_sample_too_far_from_a_steady_reference_fails(
       and tube.check(recording) returns report {
     not report.passes()
   }
+
+  spec point = recording.samples[i]
+  prove any section in tube.sections { section.span.has(point.time) }
+  prove every section in tube.sections {
+    (if value > level + tube.tolerance.value { section.upper.is_under(point) })
+      and if -value > -level + tube.tolerance.value {
+        section.mirrored_lower.is_under(Sample { ..point, value: -value })
+      }
+  } by {
+    prove every sample in section.reference { sample.value == level }
+    a_steady_section_has_level_edges(section, level, point)
+  }
+}
+
+proof fn a_steady_section_has_level_edges(section: Section, level: F64, point: Sample) {
+  require every sample in section.reference { sample.value == level }
+
+  spec allowance = section.tolerance.value
+  claim if point.value > level + allowance { section.upper.is_under(point) }
+  claim if -point.value > -level + allowance {
+    section.mirrored_lower.is_under(Sample { ..point, value: -point.value })
+  }
+
+  prove every top in section.upper.tops { top.value == level + allowance }
+  prove every top in section.mirrored_lower.tops { top.value == -level + allowance }
 }
 
 pub spec fn is_widened(wide: Tube, narrow: Tube) -> Bool {

@@ -1,8 +1,10 @@
 // The part of a tube that's around one unbroken stretch of its reference.
 
+part proofs/section
+
 import ./ceiling { Ceiling, Tolerance }
-import ./curve { Curve, Sample, Span, is_valid, upside_down }
-import ./excursions { Excursion, are_in_order, are_within, find_excursions, is_reported }
+import ./curve { Curve, Sample, Span, a_mirror_has_the_same_stretches, is_valid, upside_down }
+import ./excursions { Excursion, Side, are_in_order, are_within, find_excursions, is_reported }
 import ./verdict { samples_in_their_boxes_stay_under, stays_under }
 
 pub type Section {
@@ -31,6 +33,7 @@ pub fn Section.new(
   claim result.is_around(reference, stretch, tolerance)
 
   samples = reference.samples_in(stretch)
+  proof a_mirror_has_the_same_stretches(reference, mirrored, stretch)
   Section {
     span: stretch,
     upper: Ceiling(samples, tolerance),
@@ -52,6 +55,8 @@ pub spec fn Section.holds(self, recording: Curve) -> Bool {
 }
 
 pub spec fn Section.holds_stretch(self, samples: [Sample]) -> Bool {
+  opaque
+
   stays_under(@upper, samples) and stays_under(@mirrored_lower, upside_down(samples))
 }
 
@@ -98,12 +103,55 @@ pub fn Section.excursions_of(self, recording: Curve, mirrored: Curve) -> List<Ex
   claim result.is_empty() == @holds(recording)
   claim @has_reported(recording.samples, result)
 
+  stretches = recording.stretches_during(@span)
   var found = List<Excursion>()
-  for stretch in recording.stretches_during(@span) {
-    shared = Span { start: max(@span.start, stretch.start), end: min(@span.end, stretch.end) }
-    (samples, flipped) = (recording.samples_in(stretch), mirrored.samples_in(stretch))
-    found.append(find_excursions(@upper, @mirrored_lower, samples, flipped, shared))
+  for i, stretch in stretches {
+    invariant are_in_order(found) and are_within(found, @span) and keep_to(found, recording)
+    invariant every each in found { i > 0 and each.end <= stretches[i - 1].end }
+    invariant found.is_empty()
+      == every j in 0..i { @holds_stretch(recording.samples_in(stretches[j])) }
+    invariant every j in 0..i { @has_reported(recording.samples_in(stretches[j]), found) }
+
+    more = @excursions_during(stretch, recording, mirrored)
+    proof joining_loses_nothing(found, more)
+    found.append(more)
+  }
+
+  prove every stretch in recording.stretches {
+    if not stretch.meets(@span) { @holds_stretch(recording.samples_in(stretch)) }
+  } by {
+    a_section_holds_what_it_never_meets(self, recording.samples_in(stretch), stretch)
+  }
+
+  prove every sample in recording.samples {
+    if @span.has(sample.time) {
+      any stretch in stretches { stretch.has(sample.time) }
+    }
   }
 
   found
+}
+
+fn Section.excursions_during(
+  self,
+  stretch: Span,
+  recording: Curve,
+  mirrored: Curve,
+) -> List<Excursion> {
+  proved require mirrored.is_mirror_of(recording),
+    recording.has_stretch(stretch),
+    stretch.meets(@span)
+
+  claim are_in_order(result) and are_within(result, @span) and are_within(result, stretch)
+  claim result.is_empty() == @holds_stretch(recording.samples_in(stretch))
+  claim @has_reported(recording.samples_in(stretch), result)
+
+  shared = Span { start: max(@span.start, stretch.start), end: min(@span.end, stretch.end) }
+  (samples, flipped) = (recording.samples_in(stretch), mirrored.samples_in(stretch))
+  proof a_mirror_has_the_same_stretches(recording, mirrored, stretch)
+  prove every i, sample in samples {
+    identical(flipped[i], Sample { ..sample, value: -sample.value })
+  }
+
+  find_excursions(@upper, @mirrored_lower, samples, flipped, shared)
 }

@@ -1,5 +1,7 @@
 // Rise time, overshoot and settling time.
 
+part proofs/steps
+
 import ./corner { Corner }
 import ./curve { Curve, Sample, Span, differences_are_finite, is_in_range, is_valid }
 import ./exact { least_positive }
@@ -54,7 +56,7 @@ data Window { first: Corner, samples: [Sample], last: Corner }
 
 // The signal is straight between these points, so they're all that a step's measures depend on.
 spec fn Step.corners(self, curve: Curve) -> [Corner] {
-  require @is_covered_by(curve)
+  require @start < @end, @is_covered_by(curve)
 
   during = curve.samples.filter(sample => @has(sample))
   [arrival(curve, @start)] + during.map(sample => Corner.at(sample)) + [arrival(curve, @end)]
@@ -83,6 +85,7 @@ pub fn measure(curve: Curve, step: Step) -> Response? {
 
   window = window_of(curve, step)
   candidates = peak_candidates(window, step)
+  proof the_candidates_are_enough(candidates, window, step)
   Response {
     rise_time: rise_time([window.first.point] + window.samples + [window.last.point], step),
     peak: peak_of(candidates, step).point,
@@ -92,7 +95,7 @@ pub fn measure(curve: Curve, step: Step) -> Response? {
 }
 
 pub spec fn Response.is_true_of(self, curve: Curve, step: Step) -> Bool {
-  if not step.is_covered_by(curve) { return false }
+  if not (step.start < step.end and step.is_covered_by(curve)) { return false }
   corners = step.corners(curve)
   is_peak(@peak, corners, step)
     and is_overshoot(@overshoot, corners, step)
@@ -138,7 +141,7 @@ spec fn is_settling_time(settling_time: F64?, corners: [Corner], step: Step) -> 
 fn window_of(curve: Curve, step: Step) -> Window {
   proved require step.start < step.end, step.is_covered_by(curve)
 
-  claim identical(result.corners(), step.corners(curve))
+  claim identical(result.corners(), step.corners(curve)) and result.fits(step)
 
   samples = curve.samples
   first = samples.partition_point(sample => sample.time < step.start)
@@ -190,6 +193,10 @@ fn Step.is_farther(self, corner: Corner, other: Corner) -> Bool {
 
 // Returns the corners that could be the peak, in time order: both ends, and the farthest sample.
 fn peak_candidates(window: Window, step: Step) -> [Corner; 3] {
+  proved require window.fits(step)
+
+  claim are_candidates(result, window, step)
+
   var farthest = window.samples.first() else return [window.first, window.last, window.last]
   for sample in window.samples {
     if step.is_past(sample.value, farthest.value) { farthest = sample }
@@ -199,6 +206,10 @@ fn peak_candidates(window: Window, step: Step) -> [Corner; 3] {
 }
 
 fn peak_of(corners: [Corner; 3], step: Step) -> Corner {
+  proved require every corner in corners { is_in_range(corner.point.value) }
+
+  claim is_peak(result.point, corners, step)
+
   var peak = corners[0]
   for corner in corners[1..] {
     if step.is_farther(corner, peak) { peak = corner }
@@ -208,19 +219,33 @@ fn peak_of(corners: [Corner; 3], step: Step) -> Corner {
 }
 
 fn overshoot_of(corners: [Corner; 3], step: Step) -> F64 {
+  proved require step.is_valid(), every corner in corners { is_in_range(corner.point.value) }
+
+  claim is_overshoot(result, corners, step)
+
   [a, b, c] = corners
   max(overshoot_at(a, step), max(overshoot_at(b, step), overshoot_at(c, step)))
 }
 
 fn overshoot_at(corner: Corner, step: Step) -> F64 {
-  if not step.is_farther(corner, corner.moved_to(step.to)) { return 0 }
-  share = if corner.slope is some(line) {
-    line.share_past(corner.point.time, step.from, step.to)
+  proved require step.is_valid(), is_in_range(corner.point.value)
+
+  claim if step.is_overshot_at(corner) {
+    result > 0
+      and step.share_past(corner) <= result
+      and (result == least_positive or result == step.share_past(corner))
   } else {
-    (corner.point.value - step.to) / (step.to - step.from)
+    result == 0
   }
 
-  max(share, least_positive)
+  proof differences_are_finite(step.from, step.to)
+  proof differences_are_finite(step.to, corner.point.value)
+  if not step.is_farther(corner, corner.moved_to(step.to)) { return 0 }
+  line = corner.slope
+    else return max((corner.point.value - step.to) / (step.to - step.from), least_positive)
+  share = line.share_past(corner.point.time, step.from, step.to)
+  if not (share > 0) { panic("a corner that's past the target overshoots it") }
+  share
 }
 
 fn rise_time(samples: [Sample], step: Step) -> F64? {
@@ -244,6 +269,8 @@ fn time_to_reach(origin: F64, samples: [Sample], step: Step, level: F64) -> F64?
 }
 
 fn settling_time(window: Window, step: Step) -> F64? {
+  proved require step.is_valid(), window.fits(step)
+
   claim is_settling_time(result, window.corners(), step)
 
   margin = step.settling_band * (step.to - step.from).abs()
@@ -270,6 +297,16 @@ fn edge_passed(corner: Corner, low: F64, high: F64) -> F64? {
 
 // A corner's rounded value could be on the edge itself, so this goes by the line that it's on.
 fn time_to_enter(origin: F64, outside: Corner, inside: Corner, edge: F64) -> F64 {
+  proved require is_valid([outside.point, inside.point]),
+    is_in_range(origin),
+    origin <= outside.point.time
+  proved require if outside.slope is none and inside.slope is none {
+    outside.point.value < edge <= inside.point.value
+      or inside.point.value <= edge < outside.point.value
+  }
+
+  claim outside.point.time - origin <= result <= inside.point.time - origin
+
   line = (outside.slope else inside.slope)
     else return time_to_level(origin, outside.point, inside.point, edge)
 
