@@ -290,13 +290,8 @@ pub fn Curve.missing_from(self, wanted: Span) -> List<Span> {
       missing.is_empty() == (i == 1 and recorded[0].start <= wanted.start)
     }
 
-    invariant are_in_sequence(missing)
     invariant every span in missing {
       wanted.start <= span.start <= span.end <= wanted.end and span.end <= start
-    }
-
-    invariant every span in missing {
-      every each in recorded { each.end <= span.start or span.end <= each.start }
     }
 
     invariant every time: F64 {

@@ -5,7 +5,7 @@ pub module
 import ./ceiling
 import ./curve { are_gaps_between, are_in_sequence }
 import ./excursions { are_in_order }
-import ./section { Section, a_section_holds_what_follows_it, joining_loses_nothing, keep_to }
+import ./section { Section, a_section_holds_what_follows_it, keep_to }
 import ./steps { measure }
 
 pub type Sample = curve.Sample
@@ -196,9 +196,7 @@ fn Tube.excursions_of(self, recording: Curve) -> List<Excursion> {
     invariant found.is_empty() == every j in 0..i { @sections[j].holds(recording) }
     invariant every j in 0..i { @sections[j].has_reported(recording.samples, found) }
 
-    more = section.excursions_of(recording, mirrored)
-    proof joining_loses_nothing(found, more)
-    found.append(more)
+    found.append(section.excursions_of(recording, mirrored))
   }
 
   found
@@ -225,7 +223,6 @@ fn Tube.missing_in(self, recording: Curve) -> List<Span> {
   var missing = List<Span>()
   for i, section in @sections {
     invariant are_in_sequence(missing)
-    invariant every span in missing { span.start <= span.end and @reference.covers_all(span) }
     invariant every span in missing { i > 0 and span.end <= stretches[i - 1].end }
     invariant every j in 0..i {
       every time: F64 {

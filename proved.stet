@@ -94,7 +94,6 @@ pub proof fn a_sample_too_far_from_a_steady_reference_fails(
         section.mirrored_lower.is_under(Sample { ..point, value: -value })
       }
   } by {
-    prove every sample in section.reference { sample.value == level }
     a_steady_section_has_level_edges(section, level, point)
   }
 }
@@ -171,6 +170,8 @@ proof fn a_wider_section_holds_as_much(narrow: Section, wide: Section, recording
     wide.holds_stretch(recording.samples_in(stretch))
   } by {
     spec samples = recording.samples_in(stretch)
+
+    // The same argument serves for both edges.
     a_curve_stays_under_a_wider_ceiling(samples, narrow.upper, wide.upper)
     a_curve_stays_under_a_wider_ceiling(
       upside_down(samples),

@@ -4,7 +4,7 @@ part proofs/section
 
 import ./ceiling { Ceiling, Tolerance }
 import ./curve { Curve, Sample, Span, a_mirror_has_the_same_stretches, is_valid, upside_down }
-import ./excursions { Excursion, Side, are_in_order, are_within, find_excursions, is_reported }
+import ./excursions { Excursion, are_in_order, are_within, find_excursions, is_reported }
 import ./verdict { samples_in_their_boxes_stay_under, stays_under }
 
 pub type Section {
@@ -106,15 +106,12 @@ pub fn Section.excursions_of(self, recording: Curve, mirrored: Curve) -> List<Ex
   stretches = recording.stretches_during(@span)
   var found = List<Excursion>()
   for i, stretch in stretches {
-    invariant are_in_order(found) and are_within(found, @span) and keep_to(found, recording)
     invariant every each in found { i > 0 and each.end <= stretches[i - 1].end }
     invariant found.is_empty()
       == every j in 0..i { @holds_stretch(recording.samples_in(stretches[j])) }
     invariant every j in 0..i { @has_reported(recording.samples_in(stretches[j]), found) }
 
-    more = @excursions_during(stretch, recording, mirrored)
-    proof joining_loses_nothing(found, more)
-    found.append(more)
+    found.append(@excursions_during(stretch, recording, mirrored))
   }
 
   prove every stretch in recording.stretches {

@@ -2,16 +2,6 @@
 
 part of section
 
-pub proof fn joining_loses_nothing(first: [Excursion], second: [Excursion]) {
-  claim every time: F64 {
-    every side: Side {
-      if is_reported(first, time, side) or is_reported(second, time, side) {
-        is_reported(first + second, time, side)
-      }
-    }
-  }
-}
-
 proof fn a_section_holds_what_it_never_meets(section: Section, samples: [Sample], span: Span) {
   require is_valid(samples), span.is_span_of(samples), not span.meets(section.span)
 
