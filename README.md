@@ -35,21 +35,64 @@ above from 5.375 to 6, by up to 1
 overshoot: 25%
 ```
 
-demo/main.stet is a longer example, which checks three runs of a servo.
+demo/main.stet is a longer example, which checks four runs of a servo.
+
+## Dropouts
+
+By default a NaN is refused, and any pause is bridged by a straight line. If your logger can lose readings, give either or both of these when you make a curve:
+
+- `nan_is_lost: true` makes a NaN value mark a lost reading. Its time still has to be valid and in order.
+- `longest_pause`, from 0 to 1e300, is the longest time between two readings that's still bridged. **Use about one and a half sampling periods,** since clocks jitter and round: in floats, even `0.4 - 0.3` is more than 0.1.
+
+```stet
+import signals/curvetube { Curve, Tolerance, Tube }
+
+fn main() {
+  reference = Curve.from_columns([0, 8], [0, 0])
+  tube = Tube.new(reference, Tolerance { time: 0.5, value: 1 })
+
+  // The logger reads once a second. It lost the reading at 2, and wrote nothing at 5 or 6.
+  times: List<F64> = [0, 1, 2, 3, 4, 7, 8]
+  values: List<F64> = [0, 0, F64.nan(), 0, 2, 0, 0]
+  recording = Curve.from_columns(times, values, nan_is_lost: true, longest_pause: 1.5)
+  report = tube.check(recording)
+
+  Console.print("passes: {report.passes()}")
+  for each in report.excursions { Console.print("{each.side} from {each.start} to {each.end}") }
+  for span in report.missing { Console.print("missing from {span.start} to {span.end}") }
+  for span in report.unjudged { Console.print("unjudged from {span.start} to {span.end}") }
+}
+```
+
+It prints:
+
+```
+passes: false
+above from 3.5 to 4
+missing from 1 to 3
+missing from 4 to 7
+```
+
+A dropout is the time strictly between two successive good readings that have a lost reading, or too long a pause, between them. If they share a time, it's only a jump. A curve runs from its first good reading to its last. Dropouts divide it into unbroken stretches, and a stretch may be a single reading.
+
+**In a recording,** a dropout is `missing` wherever the reference covers it, so the recording fails. Every good reading is still judged, and an excursion stops where a dropout starts. A step that shares time with a dropout isn't measured, but one that starts or ends just at its edge is.
+
+**In a reference,** each stretch has the tube that it would have alone, so the time allowance doesn't reach across a dropout. In one, there's no band, nothing is judged and nothing is missing, and a step that shares time with one is refused. The report lists these dropouts as `unjudged`. They don't fail a recording, so look at them: almost anything passes against a reference that's mostly dropouts.
 
 ## The calls
 
 | Call | What it does |
 |-|-|
-| `Curve.new(samples)`, `Curve.from_columns(times, values)` | Makes a curve of straight lines between samples, at any spacing. Samples that share a time are a jump. It fails, and names the sample, if time runs backward or a number is NaN, infinite or beyond ±1e300. |
-| `Tube.new(reference, tolerance, steps)` | Builds the tube, which can check any number of recordings. `steps` may be left out. It fails for an empty reference, a negative allowance, or a step that's malformed or outside the reference. |
-| `tube.check(recording)` | Returns a `Report`, with `excursions`, `missing` and `steps`. |
-| `report.passes()` | Says that there's no excursion and no missing time. Steps don't count. |
-| `tube.band_at(time)` | Returns the tube's `low` and `high` edges, each as the nearest F64, as for a plot. Any value that passes is in that band. |
+| `Curve.new(samples)`, `Curve.from_columns(times, values)` | Makes a curve of straight lines between samples, at any spacing. Samples that share a time are a jump. It fails, and names the sample, if time runs backward or a number is NaN, infinite or beyond ±1e300. Both take `nan_is_lost` and `longest_pause`, as above, and an error's index counts lost readings too. |
+| `curve.dropouts()` | Lists the dropouts in time order. `curve.stretches` has the unbroken stretches, and `curve.samples` the good readings. |
+| `Tube.new(reference, tolerance, steps)` | Builds the tube, which can check any number of recordings. `steps` may be left out. It fails for an empty reference, a negative allowance, or a step that's malformed, outside the reference or in one of its dropouts. |
+| `tube.check(recording)` | Returns a `Report`, with `excursions`, `missing`, `unjudged` and `steps`. |
+| `report.passes()` | Says that there's no excursion and no missing time. Steps and unjudged time don't count. |
+| `tube.band_at(time)` | Returns the tube's `low` and `high` edges, each as the nearest F64, as for a plot. Any value that passes is in that band. It's none where the reference doesn't cover the time. |
 
 Times and values are F64s, in any units that you like.
 
-**The tube** holds each point that's within both allowances of some point on the reference, including its edges. It runs from the reference's first sample to its last. What's recorded outside that time isn't judged, and any of that time before the recording starts or after it stops is `missing`.
+**The tube** holds each point that's within both allowances of some point on the reference, including its edges. It runs from the reference's first sample to its last, apart from its dropouts. What's recorded outside that time isn't judged, and any of that time that the recording doesn't cover is `missing`, however short it is.
 
 **An excursion** has a `side` (`above` or `below`), a `start` and an `end`. Its `depth` is its greatest distance in value from the tube's edge, and `deepest_at` says when that was.
 
@@ -63,27 +106,28 @@ Times and values are F64s, in any units that you like.
 
 **Rounding.** A sample's time and value, plus or minus the allowances, are rounded to F64s. So 0.8 is just outside 0.7 ± 0.1, because `0.7 + 0.1 < 0.8` in floats: if your readings come in steps of 0.1, allow 0.15. From there on, inside or outside is decided exactly, and only the reported times and depths are rounded. A depth of 1e-308 or more is right to at least five digits, however large the values around it are. Where a recording crosses an edge at a very faint angle, that can move the time by up to a millionth of the interval between its samples, and by more if the values are so tiny that their differences are under 1e-308.
 
-A step's levels are rounded to F64s too, and so is the signal's value where a step starts or ends between samples. So a signal that stops just on a level may count as short of it: in a step from 1 to 0, one that stops at 0.1 has no rise time, because `1 - 0.9 < 0.1`. Rise and settling times don't depend on when the clock started, so you can use times since 1970.
+A step's levels and the edges of its settling band are rounded to F64s too. So a signal that stops just on a level may count as short of it: in a step from 1 to 0, one that stops at 0.1 has no rise time, because `1 - 0.9 < 0.1`. Whether the signal is past `to`, or outside that band, is decided exactly, even where a step starts or ends between samples, and only the last digits of an overshoot or a settling time are rounded. The rise time goes by the nearest F64 to the signal's value there. Rise and settling times don't depend on when the clock started, so you can use times since 1970.
 
-**Speed.** Time and memory grow with the number of samples, however wide the tube is. A million samples in each curve take about 0.2 seconds, or a second with half a million excursions. Close calls need exact arithmetic, which is slower: about 10 seconds for a recording that cuts across a million notches in the tube, and 40 for one that stays within rounding of a sloping edge. Each step reads all of its own samples, so a thousand steps that each span the same million take over 10 seconds. `band_at` takes about 3 microseconds.
+**Speed.** Time and memory grow with the number of samples, however wide the tube is, and however many dropouts there are. A million samples in each curve take about 0.2 seconds, a second with half a million excursions or 100,000 dropouts, and 2 seconds if every reading is a lone one. Close calls need exact arithmetic, which is slower: about 10 seconds for a recording that cuts across a million notches in the tube, and 40 for one that stays within rounding of a sloping edge. Each step reads all of its own samples, so a thousand steps that each span the same million take over 10 seconds. `band_at` takes about 3 microseconds.
 
 ## What's proved
 
 These hold for every call that returns.
 
-- **A curve passes against itself,** with any allowances. More generally, a recording has no excursion if it has as many samples as the reference, and each is within both allowances of the matching one.
-- **Widening an allowance never turns a pass into a failure,** given two laws that are only tested (see below). It's proved without them that each line of the narrower tube's edge has one of the wider tube's that's at least as far out.
-- **A sample that's outside the tube fails.** Its time is in an excursion, and the report has an excursion on its side.
-- **Nothing is skipped.** A report has no excursion exactly when every sample, and every line between two, is found to be inside each piece of the tube that it shares time with. Those pieces are the edges of what the allowances sweep along the reference.
+- **A curve passes against itself,** with any allowances and any dropouts. Where neither curve has a dropout, a recording also has no excursion if it has as many samples as the reference, and each is within both allowances of the matching one.
+- **Widening an allowance never turns a pass into a failure,** whatever dropouts either curve has, given two laws that are only tested (see below). It's proved without them that each line of the narrower tube's edge has one of the wider tube's that's at least as far out.
+- **A sample that's outside the tube fails,** even a lone one. Its time is in an excursion, and the report has an excursion on its side.
+- **Nothing is skipped.** A report has no excursion exactly when every sample, and every line between two in an unbroken stretch, is found to be inside each piece of the tube that it shares time with. Those pieces are the edges of what the allowances sweep along each unbroken stretch of the reference.
 - **Excursions are in time order,** and none starts before an earlier one ends. Where rounding would make two overlap, they're trimmed to meet. That loses no time and no excursion, and changes no side or depth.
-- **Time in the reference that the recording doesn't cover is reported as missing,** and that recording doesn't pass. No time inside a missing span was recorded, or is outside the reference.
-- **An excursion is only reported in time that both curves cover.**
-- **Each marked step is reported,** in order, and is measured on the recording exactly when that covers it. For both curves, counting the step's samples and the signal at its start and end:
-  - The peak is one of those points, and none is past it.
+- **Time that the reference covers and the recording doesn't is reported as missing,** and that recording doesn't pass. Missing spans are in time order, and don't overlap. No time inside one was recorded, and the reference covers all of it.
+- **The unjudged spans are just the reference's dropouts,** in order. There's a band exactly where the reference covers the time.
+- **An excursion never spans a dropout.** It lies within one unbroken stretch of each curve.
+- **Each marked step is reported,** in order, and is measured on the recording exactly when one of its unbroken stretches has the whole step. For both curves, counting the step's samples and the signal at its start and end:
+  - The peak is one of those points, and none has a rounded value that's past it.
   - The overshoot is the largest that any of them has, and is 0 only if none is past `to`.
   - The settling time falls between the last one outside the band and the next. It's 0 if there's no such point, and none exactly when the signal ends outside.
-- A curve is accepted exactly when its numbers are in range, its times are in order and any columns are equally long, and it holds just the samples that it was given.
-- A tube is accepted exactly when its reference, allowances and steps are valid. Any allowances from 0 to 1e300 are. Which steps are valid is only tested.
+- A curve is accepted exactly when its numbers and any longest pause are in range, its times are in order and any columns are equally long. A NaN value is only allowed with `nan_is_lost`. The curve holds just the good readings, and joins two neighbors at different times exactly when both are good and their pause isn't too long.
+- A tube is accepted exactly when its reference, allowances and steps are valid, and each step is within one unbroken stretch. Any allowances from 0 to 1e300 are. Which steps are valid is only tested.
 
 ### Where the proofs stop
 
@@ -92,18 +136,19 @@ The prover can follow comparisons of floats, but not the exact arithmetic that s
 - "Outside" a sloping edge means that `Line.gap_over` says so, and "found to be inside" means that `find_overrun` does. For a sample against a level edge, no such trust is needed.
 - The proof about widening assumes two laws of `find_overrun`, in overrun_laws.stet. A signal that's clear of some lines is clear of higher ones, and one that's clear before and after some time is clear throughout.
 - That one line is "at least as far out" as another is judged from their ends, by `Line.is_plainly_under`, which `find_overrun` also trusts.
-- The signal's value where a step starts or ends between two samples is whatever `Line.nearest_value_at` returns.
+- The signal's value where a step starts or ends between two samples is whatever `Line.nearest_value_at` returns. If that equals `to` or an edge of the band, `Line.is_higher_at` says which side the signal is on, and an overshoot there is whatever `Line.share_past` returns.
 
-The claims are on `Tube.new` and `Tube.check` in curvetube.stet, and in proved.stet. Those about curves are in curve.stet, and those about trimming are on `put_in_order` in excursions.stet.
+The claims are on `Tube.new`, `Tube.check` and `Tube.band_at` in curvetube.stet, and in proved.stet. Those about curves are in curve.stet, and those about trimming are on `put_in_order` in excursions.stet.
 
 ## What's only tested
 
-- That an excursion's start, end, `depth` and `deepest_at` are right, that one between samples is found, and that each is a single unbroken stretch. They're compared with a slow model in exact fractions, on random curves with many jumps, ties, near misses and huge spikes, in units from about 1e-270 to 1e271. The edges that `band_at` returns are compared with it too, and with what `check` says of the floats around them.
+- That an excursion's start, end, `depth` and `deepest_at` are right, that one between samples is found, and that each is a single unbroken stretch. They're compared with a slow model in exact fractions, on random curves with many jumps, ties, near misses, huge spikes and dropouts, in units from about 1e-270 to 1e271. The edges that `band_at` returns are compared with it too, and with what `check` says of the floats around them.
+- That two missing spans which meet at a reading stay separate, which sample an error names, and that the work grows only with the number of readings.
 - That trimming an overlap moves a time by less than a millionth of the interval between two samples.
 - The two laws, on lines that nearly touch, and on numbers from 5e-324 to 2e300.
-- The rise time, the exact moment of settling between two samples, and which of two equal peaks is reported. All of a step's measures are compared with an exact model on random curves, with clocks that start as far out as 2^52, and with the textbook's first- and second-order systems.
+- The rise time, the exact moment of settling between two samples, and which of two peaks that round to the same value is reported. All of a step's measures are compared with an exact model on random curves, with clocks that start as far out as 2^52, and with the textbook's first- and second-order systems. The peak's time, the overshoot and the settling time are also compared where values between samples round to the target or the band's edge.
 - That no call panics or runs forever. Only the building of a tube's edges is proved not to panic.
 
 ## What's checked at run time
 
-Indexes are checked on every call. So is that each excursion has a depth above zero, with `deepest_at` between its start and end, and that a value read between two samples, for a step or a band, lies between theirs. A failure of any of these would be a panic.
+Indexes are checked on every call. So is that each excursion has a depth above zero, with `deepest_at` between its start and end, and that a value read between two samples, for a step or a band, lies between theirs. Where a step starts or ends on a slope between samples, the overshoot there is checked to be above zero if the signal is past `to`, and a settling time on that slope is checked to fall between its two points. A failure of any of these would be a panic.

@@ -115,7 +115,7 @@ pub fn Tube.band_at(self, time: F64) -> Band? {
 pub data Report {
   excursions: List<Excursion>,  // In time order. One may end just as the next starts.
   missing: List<Span>,  // What the reference covers and the recording doesn't, in time order.
-  unjudged: List<Span>,  // The reference's dropouts, in time order.
+  unjudged: List<Span> = [],  // The reference's dropouts, in time order.
   steps: List<StepReport>,  // In the order they were marked.
 }
 

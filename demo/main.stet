@@ -1,7 +1,6 @@
-// Checks three runs of a servo against a reference run. Each is told to move from 0 to 10 mm at 1
-// s.
+// Checks four runs of a servo against a reference. Each is told to move from 0 to 10 mm at 1 s.
 
-import curvetube { Curve, Report, Response, Sample, Step, Tolerance, Tube }
+import curvetube { Curve, Report, Response, Sample, Span, Step, Tolerance, Tube }
 
 data Servo { delay: F64 = 0, damping: F64 = 0.6 }
 
@@ -13,11 +12,16 @@ fn Servo.position_at(self, time: F64) -> F64 {
   10 * (1 - (-@damping * phase).exp() * swing)
 }
 
-fn Servo.record(self, per_second: Int, seconds: Int) -> Curve {
-  Curve.new(List.filled_by(seconds * per_second + 1, i => {
+// The logger writes NaN for each reading that it lost.
+fn Servo.record(self, per_second: Int, seconds: Int, lost: Span? = none) -> Curve {
+  readings = List.filled_by(seconds * per_second + 1, i => {
     time = F64(i) / F64(per_second)
-    Sample { time, value: @position_at(time) }
-  }))
+    is_lost = lost is some(span) and span.start < time < span.end
+    Sample { time, value: if is_lost { F64.nan() } else { @position_at(time) } }
+  })
+
+  // Clocks jitter and round, so a pause of just one period would be too strict.
+  Curve.new(readings, nan_is_lost: true, longest_pause: 1.5 / F64(per_second))
 }
 
 fn in_seconds(time: F64?) -> Text {
@@ -41,6 +45,10 @@ fn print_report(title: Str, report: Report) {
     Console.print("  missing from {in_seconds(span.start)} to {in_seconds(span.end)}")
   }
 
+  for span in report.unjudged {
+    Console.print("  unjudged from {in_seconds(span.start)} to {in_seconds(span.end)}")
+  }
+
   for step in report.steps {
     Console.print("  reference: {describe(step.reference)}")
     Console.print("  this run:  {step.recording.map(describe) else "not fully recorded"}")
@@ -60,4 +68,7 @@ fn main() {
 
   cut_off = Servo {}.record(per_second: 70, seconds: 2)
   print_report("Cut off", tube.check(cut_off))
+
+  patchy = Servo {}.record(per_second: 70, seconds: 3, lost: Span { start: 1.9, end: 2.9 })
+  print_report("Dropout", tube.check(patchy))
 }
