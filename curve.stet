@@ -78,29 +78,29 @@ pub CurveError is Shown {
 // Readings that are out of order are refused and not sorted, since a clock that was reset would
 // otherwise weave two runs into one.
 pub fn Curve.new(
-  take readings: List<Sample>,
+  take samples: List<Sample>,
   nan_is_lost: Bool = false,
   longest_pause: F64? = none,
 ) -> Curve fails CurveError {
-  claim succeeds == are_acceptable(old readings, nan_is_lost, longest_pause)
-  claim if succeeds { result.is_made_from(old readings, longest_pause) }
+  claim succeeds == are_acceptable(old samples, nan_is_lost, longest_pause)
+  claim if succeeds { result.is_made_from(old samples, longest_pause) }
 
   if longest_pause is some(pause) and not (0 <= pause <= largest_number) { fail :invalid_pause }
-  for index, reading in readings {
-    has_valid_value = is_in_range(reading.value) or (nan_is_lost and reading.is_lost())
-    if not is_in_range(reading.time) or not has_valid_value { fail :out_of_range(index) }
-    if index > 0 and reading.time < readings[index - 1].time { fail :out_of_order(index) }
+  for index, sample in samples {
+    has_valid_value = is_in_range(sample.value) or (nan_is_lost and sample.is_lost())
+    if not is_in_range(sample.time) or not has_valid_value { fail :out_of_range(index) }
+    if index > 0 and sample.time < samples[index - 1].time { fail :out_of_order(index) }
   }
 
   // Nothing can break this curve, which saves going over it again.
-  if not nan_is_lost and longest_pause is none and not readings.is_empty() {
-    whole = Span { start: readings[0].time, end: readings[readings.size - 1].time }
-    return Curve { samples: readings, stretches: [whole] }
+  if not nan_is_lost and longest_pause is none and not samples.is_empty() {
+    whole = Span { start: samples[0].time, end: samples[samples.size - 1].time }
+    return Curve { samples, stretches: [whole] }
   }
 
-  stretches = find_stretches(readings, longest_pause)
-  readings.retain(reading => not reading.is_lost())
-  Curve { samples: readings, stretches }
+  stretches = find_stretches(samples, longest_pause)
+  samples.retain(sample => not sample.is_lost())
+  Curve { samples, stretches }
 }
 
 pub fn Curve.from_columns(

@@ -8,6 +8,10 @@ test "columns are paired up" {
   expect Curve.from_columns([0.0, 2.0], [5.0]) fails :different_lengths
 }
 
+test "samples can be passed by name" {
+  expect Curve.new(samples: [Sample { time: 1, value: 2 }]).span() == Span { start: 1, end: 1 }
+}
+
 test "time may stand still, but not run backward" {
   expect curve_of([(1, 0), (1, 5)]) succeeds
   expect curve_of([(0, 0), (2, 0), (1, 0)]) fails :out_of_order(2)
