@@ -3,8 +3,9 @@
 pub module
 
 import ./ceiling
-import ./curve { are_gaps_between, are_in_sequence }
+import ./curve { are_gaps_between, are_in_sequence, is_in_range }
 import ./excursions { are_in_order }
+import ./joining { Joining }
 import ./section { Section, a_section_holds_what_follows_it, keep_to }
 import ./steps { measure }
 
@@ -25,6 +26,7 @@ pub type Tube {
   internal readonly sections: List<Section>,
   unjudged: List<Span>,
   marks: List<Mark>,
+  pub readonly joining_time: F64?,
 
   // What the tube was made from, which only claims can read.
   pub readonly reference: ProofOnly<Curve>,
@@ -46,6 +48,7 @@ pub type TubeError =
   | invalid_tolerance
   | invalid_step(Int)
   | step_outside_reference(Int)
+  | invalid_joining_time
 
 pub TubeError is Shown {
   fn text(self) -> Text {
@@ -55,32 +58,46 @@ pub TubeError is Shown {
       :invalid_step(index) => "the step at index {index} needs start < end, two different levels, "
         + "0 <= rise_from < rise_to <= 1 and 0 <= settling_band < 1"
       :step_outside_reference(index) => "the reference doesn't cover the step at index {index}"
+      :invalid_joining_time => "the joining time has to be a number from 0 to 1e300"
     }
   }
 }
 
+// With a `joining_time`, a signal that comes back inside for no longer than that, and then leaves
+// again on the same side, has one excursion.
+//
 // An empty reference is refused, since every recording would pass against it.
-pub fn Tube.new(reference: Curve, tolerance: Tolerance, marked: [Step] = []) -> Tube
-    fails TubeError {
+pub fn Tube.new(
+  reference: Curve,
+  tolerance: Tolerance,
+  marked: [Step] = [],
+  joining_time: F64? = none,
+) -> Tube fails TubeError {
   claim if succeeds { result.span.is_span_of(reference.samples) }
   claim if succeeds {
     identical(result.reference, reference)
       and identical(result.tolerance, tolerance)
       and identical(result.marked(), marked)
+      and identical(result.joining_time, joining_time)
   }
 
+  spec can_join = if joining_time is some(time) { 0 <= time <= 1e300 }
   claim succeeds
     == (reference.samples.size > 0
       and tolerance.is_valid()
+      and can_join
       and every step in marked { step.is_valid() and step.is_covered_by(reference) })
 
   // This doesn't trust `is_valid`, which could refuse a fair allowance and still meet the above.
   claim if reference.samples.size > 0 and marked.is_empty() {
-    succeeds == (0 <= tolerance.time <= 1e300 and 0 <= tolerance.value <= 1e300)
+    succeeds == (0 <= tolerance.time <= 1e300 and 0 <= tolerance.value <= 1e300 and can_join)
   }
 
   span = reference.span() else fail :empty_reference
   if not tolerance.is_valid() { fail :invalid_tolerance }
+  if joining_time is some(time) and not (time >= 0 and is_in_range(time)) {
+    fail :invalid_joining_time
+  }
 
   var marks = List<Mark>()
   for index, step in marked {
@@ -95,6 +112,7 @@ pub fn Tube.new(reference: Curve, tolerance: Tolerance, marked: [Step] = []) -> 
     sections: reference.stretches.map(stretch => Section(reference, mirrored, stretch, tolerance)),
     unjudged: reference.dropouts(),
     marks,
+    joining_time,
     reference: proof_only(reference),
     tolerance: proof_only(tolerance),
   }
@@ -171,7 +189,7 @@ pub fn Tube.check(self, recording: Curve) -> Report {
   }
 
   Report {
-    excursions: @excursions_of(recording),
+    excursions: @joined(@excursions_of(recording), recording),
     missing: @missing_in(recording),
     unjudged: @unjudged,
     steps: @marks.map(mark => StepReport {
@@ -200,6 +218,12 @@ fn Tube.excursions_of(self, recording: Curve) -> List<Excursion> {
   }
 
   found
+}
+
+fn Tube.joined(self, take parts: List<Excursion>, recording: Curve) -> List<Excursion> {
+  time = @joining_time else return parts
+  dropouts = recording.dropouts()
+  Joining { time, reference_dropouts: @unjudged, recording_dropouts: dropouts }.join(parts)
 }
 
 fn Tube.missing_in(self, recording: Curve) -> List<Span> {
