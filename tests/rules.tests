@@ -1,6 +1,6 @@
 // Tries the package's promises on numbers that round, from the tiniest to the largest allowed.
 
-import curvetube { Curve, Sample, Step, Tolerance, Tube }
+import curvetube { Curve, Report, Sample, Step, Tolerance, Tube }
 import random
 import ./helpers { curve_of, lost, tube_of }
 
@@ -159,6 +159,47 @@ test "a step between samples is measured, however small or large the numbers are
   report = Tube.new(curve, Tolerance { time: 0, value: 0 }, [step]).check(curve).steps[0]
   expect report.recording == report.reference
   if report.reference.rise_time is some(time) { expect 0 <= time <= step.end - step.start }
+}
+
+// The answer can only change at one of the times back inside, so this tries each, and just under.
+test "joining hides nothing, changes only the excursions, and never adds to them" (seed: Int) {
+  var rng = random.new(seed)
+  second = each(1e-320, 1.0, 1e300)
+  var curves = List.filled_by(2, _ => random_curve(edit rng, second))
+  for edit curve in curves {
+    if rng.chance(0.3) { curve = with_dropouts(edit rng, curve) }
+  }
+
+  [reference, recording] = curves else panic("there are two")
+  tolerance = Tolerance { time: each(0.0, 0.03) * second, value: rng.float() }
+  stretch = reference.stretches[0]
+  step = Step { start: stretch.start, end: stretch.end, from: 0, to: 1 }
+  steps: List<Step> = if step.start < step.end { [step] } else { [] }
+  plain = Tube.new(reference, tolerance, steps)
+  report = plain.check(recording)
+
+  parts = report.excursions
+  var times: List<F64> = [0, 1e300], most = parts.size
+  for i in 1..parts.size {
+    inside = parts[i].start - parts[i - 1].end
+    times.extend([inside, inside.nextafter(0)])
+  }
+
+  for time in times.sorted() {
+    tube = Tube.new(reference, tolerance, steps, joining_time: time)
+    joined = tube.check(recording)
+    expect joined.passes() == report.passes() and Report { ..joined, excursions: parts } == report
+    expect tube.band_at(second / 2) == plain.band_at(second / 2)
+    expect parts.all(part => joined.excursions.any(whole => {
+      whole.side == part.side
+        and whole.start <= part.start
+        and part.end <= whole.end
+        and whole.depth >= part.depth
+    }))
+
+    expect joined.excursions.size <= most
+    most = joined.excursions.size
+  }
 }
 
 test "the largest numbers don't overflow" {
