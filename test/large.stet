@@ -1,6 +1,6 @@
 // Checks curves of a million samples, in the shapes that cost the most, and prints each time.
 
-import curvetube { Curve, Report, Sample, Span, Step, Tolerance, Tube }
+import curvetube { Curve, Excursion, Report, Sample, Span, Step, Tolerance, Tube }
 import random
 
 const size = 1_000_000
@@ -63,8 +63,33 @@ fn check_dropouts() {
   insist(timed_with_dropouts("lone readings", steady, lone).missing.size == size - 1)
 }
 
+fn timed_with_joining(title: Str, reference: Curve, recording: Curve, time: F64) -> Report {
+  started = Clock.monotonic()
+  tube = Tube.new(reference, Tolerance { time: 0.5, value: 1 }, joining_time: time)
+  report = tube.check(recording)
+  Console.print("{title}: {report.excursions.size} excursions in {Clock.monotonic() - started}")
+  report
+}
+
+// So would work that went over an event's parts, or over the dropouts, again for each new part.
+fn check_joining() {
+  ends = Curve.from_columns([0, 1_000_000], [0, 0])
+  zigzag = curve_of(0, time => 2 * time.floor_mod(2), size + 1)
+  insist(timed_with_joining("too far apart to join", ends, zigzag, 0.5).excursions.size == 500_000)
+  insist(
+    timed_with_joining("all joined", ends, zigzag, 1).excursions
+      == [Excursion { side: :above, start: 0.5, end: 999_999.5, depth: 1, deepest_at: 1 }]
+  )
+
+  lone = Curve.new(curve_of(0, _ => 0).samples, longest_pause: 0)
+  high = curve_of(0, _ => 2)
+  insist(timed_with_joining("kept apart by dropouts", lone, high, 1e300).excursions.size == size)
+  insist(timed_with_joining("and by the recording's", high, lone, 1e300).excursions.size == size)
+}
+
 fn main() {
   check_dropouts()
+  check_joining()
 
   reference = curve_of(0, wave)
   late = curve_of(0.3, time => wave(max(0, time - 2)))
