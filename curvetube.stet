@@ -5,7 +5,7 @@ pub module
 import ./ceiling
 import ./curve { are_gaps_between, are_in_sequence, is_in_range }
 import ./excursions { are_in_order }
-import ./joining { Joining }
+import ./joining { Joining, take_in }
 import ./section { Section, a_section_holds_what_follows_it, keep_to }
 import ./steps { measure }
 
@@ -221,6 +221,12 @@ fn Tube.excursions_of(self, recording: Curve) -> List<Excursion> {
 }
 
 fn Tube.joined(self, take parts: List<Excursion>, recording: Curve) -> List<Excursion> {
+  proved require are_in_order(parts), keep_to(parts, @reference), keep_to(parts, recording)
+
+  claim are_in_order(result) and result.is_empty() == (old parts).is_empty()
+  claim take_in(result, old parts)
+  claim keep_to(result, @reference) and keep_to(result, recording)
+
   time = @joining_time else return parts
   dropouts = recording.dropouts()
   Joining { time, reference_dropouts: @unjudged, recording_dropouts: dropouts }.join(parts)

@@ -1,7 +1,8 @@
 // Joins the excursions that are parts of one event.
 
-import ./curve { Span }
-import ./excursions { Excursion }
+import ./curve { Curve, Span, are_gaps_between }
+import ./excursions { Excursion, are_in_order }
+import ./section { keep_to }
 
 // When two excursions in a row are one event.
 pub data Joining { time: F64, reference_dropouts: [Span], recording_dropouts: [Span] }
@@ -16,13 +17,54 @@ fn Joining.connects(self, earlier: Excursion, later: Excursion) -> Bool {
 }
 
 fn has_dropout(span: Span, dropouts: [Span]) -> Bool {
+  claim every curve: Curve {
+    if are_gaps_between(dropouts, curve.stretches)
+        and span.start <= span.end
+        and curve.covers(span.start)
+        and curve.covers(span.end) {
+      result == not curve.covers_all(span)
+    }
+  }
+
   next = dropouts.partition_point(dropout => dropout.end <= span.start)
   dropouts.get(next) is some(dropout) and dropout.start < span.end
 }
 
+// Says whether each part lies within a whole on the same side that's at least as deep.
+pub spec fn take_in(wholes: [Excursion], parts: [Excursion]) -> Bool {
+  every part in parts {
+    any whole in wholes {
+      whole.side == part.side
+        and whole.start <= part.start
+        and part.end <= whole.end
+        and whole.depth >= part.depth
+    }
+  }
+}
+
+pub spec fn Joining.has_dropouts_of(self, curve: Curve) -> Bool {
+  are_gaps_between(@reference_dropouts, curve.stretches)
+    or are_gaps_between(@recording_dropouts, curve.stretches)
+}
+
 pub fn Joining.join(self, parts: [Excursion]) -> List<Excursion> {
+  proved require are_in_order(parts)
+
+  claim are_in_order(result) and result.is_empty() == parts.is_empty()
+  claim take_in(result, parts)
+  claim every curve: Curve {
+    if @has_dropouts_of(curve) and keep_to(parts, curve) { keep_to(result, curve) }
+  }
+
   var joined = List<Excursion>()
-  for part in parts {
+  for i, part in parts {
+    invariant are_in_order(joined) and joined.is_empty() == (i == 0)
+    invariant if i > 0 { joined[joined.size - 1].end == parts[i - 1].end }
+    invariant take_in(joined, parts[..i])
+    invariant every curve: Curve {
+      if @has_dropouts_of(curve) and keep_to(parts, curve) { keep_to(joined, curve) }
+    }
+
     if edit joined.last() is some(whole) and @connects(whole, part) {
       deepest = if part.depth > whole.depth { part } else { whole }
       whole = Excursion { ..deepest, start: whole.start, end: part.end }
