@@ -81,6 +81,12 @@ pub fn Tube.new(
       and identical(result.joining_time, joining_time)
   }
 
+  // The joining time and the steps have no say in the tube's shape.
+  claim if succeeds {
+    identical(result.sections, sections_around(reference, tolerance))
+      and identical(result.unjudged, reference.dropouts())
+  }
+
   spec can_join = if joining_time is some(time) { 0 <= time <= 1e300 }
   claim succeeds
     == (reference.samples.size > 0
@@ -106,16 +112,22 @@ pub fn Tube.new(
     marks.push(Mark { step, reference: response })
   }
 
-  mirrored = reference.mirrored()
   Tube {
     span,
-    sections: reference.stretches.map(stretch => Section(reference, mirrored, stretch, tolerance)),
+    sections: sections_around(reference, tolerance),
     unjudged: reference.dropouts(),
     marks,
     joining_time,
     reference: proof_only(reference),
     tolerance: proof_only(tolerance),
   }
+}
+
+fn sections_around(reference: Curve, tolerance: Tolerance) -> List<Section> {
+  proved require tolerance.is_valid()
+
+  mirrored = reference.mirrored()
+  reference.stretches.map(stretch => Section(reference, mirrored, stretch, tolerance))
 }
 
 // The values that a tube allows at one time, including both ends.
@@ -162,6 +174,7 @@ pub fn Tube.check(self, recording: Curve) -> Report {
 
   claim every section in @sections { section.has_reported(recording.samples, result.excursions) }
   claim keep_to(result.excursions, @reference) and keep_to(result.excursions, recording)
+  claim identical(result.excursions, @joined(@excursions_of(recording), recording))
 
   claim are_in_sequence(result.missing)
   claim every span in result.missing { span.start <= span.end and @reference.covers_all(span) }
@@ -200,7 +213,7 @@ pub fn Tube.check(self, recording: Curve) -> Report {
   }
 }
 
-fn Tube.excursions_of(self, recording: Curve) -> List<Excursion> {
+internal fn Tube.excursions_of(self, recording: Curve) -> List<Excursion> {
   claim are_in_order(result)
   claim result.is_empty() == @holds(recording)
   claim every section in @sections { section.has_reported(recording.samples, result) }

@@ -47,11 +47,33 @@ pub spec fn Joining.has_dropouts_of(self, curve: Curve) -> Bool {
     or are_gaps_between(@recording_dropouts, curve.stretches)
 }
 
+// Counts the first `n` parts that don't join the one before.
+pub spec fn Joining.count_events(self, parts: [Excursion], n: Int) -> Int {
+  range_list(0, n).count(i => not (0 < i < parts.size and @connects(parts[i - 1], parts[i])))
+}
+
+pub proof fn a_longer_time_makes_no_more_events(
+  short: Joining,
+  longer: F64,
+  parts: [Excursion],
+  n: Int,
+) {
+  require short.time <= longer
+  decreases n
+
+  claim Joining { ..short, time: longer }.count_events(parts, n) <= short.count_events(parts, n)
+
+  if n > 0 {
+    a_longer_time_makes_no_more_events(short, longer, parts, n - 1)
+  }
+}
+
 pub fn Joining.join(self, parts: [Excursion]) -> List<Excursion> {
   proved require are_in_order(parts)
 
   claim are_in_order(result) and result.is_empty() == parts.is_empty()
   claim take_in(result, parts)
+  claim result.size == @count_events(parts, parts.size)
   claim every curve: Curve {
     if @has_dropouts_of(curve) and keep_to(parts, curve) { keep_to(result, curve) }
   }
@@ -61,11 +83,14 @@ pub fn Joining.join(self, parts: [Excursion]) -> List<Excursion> {
     invariant are_in_order(joined) and joined.is_empty() == (i == 0)
     invariant if i > 0 { joined[joined.size - 1].end == parts[i - 1].end }
     invariant take_in(joined, parts[..i])
+    invariant joined.size == @count_events(parts, i)
+    invariant if i > 0 { joined[joined.size - 1].side == parts[i - 1].side }
     invariant every curve: Curve {
       if @has_dropouts_of(curve) and keep_to(parts, curve) { keep_to(joined, curve) }
     }
 
-    if edit joined.last() is some(whole) and @connects(whole, part) {
+    if i > 0 and @connects(parts[i - 1], part) {
+      edit whole = joined[joined.size - 1]
       deepest = if part.depth > whole.depth { part } else { whole }
       whole = Excursion { ..deepest, start: whole.start, end: part.end }
     } else {

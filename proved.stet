@@ -3,6 +3,7 @@
 import ./ceiling { Tolerance, top_of }
 import ./curve { Curve, Sample, is_in_range, upside_down }
 import ./curvetube { Step, Tube }
+import ./joining { Joining, a_longer_time_makes_no_more_events, take_in }
 import ./overrun_laws { overruns_are_lawful }
 import ./section { Section, is_near }
 import ./widening {
@@ -178,5 +179,48 @@ proof fn a_wider_section_holds_as_much(narrow: Section, wide: Section, recording
       narrow.mirrored_lower,
       wide.mirrored_lower,
     )
+  }
+}
+
+pub proof fn joining_hides_nothing_and_changes_no_verdict(
+  reference: Curve,
+  tolerance: Tolerance,
+  steps: [Step],
+  joining_time: F64,
+  recording: Curve,
+) {
+  claim if Tube.new(reference, tolerance, steps) returns plain
+      and Tube.new(reference, tolerance, steps, joining_time) returns tube
+      and plain.check(recording) returns before
+      and tube.check(recording) returns after {
+    after.passes() == before.passes()
+      and take_in(after.excursions, before.excursions)
+      and after.excursions.size <= before.excursions.size
+  }
+}
+
+pub proof fn a_longer_joining_time_never_gives_more_excursions(
+  reference: Curve,
+  tolerance: Tolerance,
+  steps: [Step],
+  shorter: F64,
+  longer: F64,
+  recording: Curve,
+) {
+  require shorter <= longer
+
+  claim if Tube.new(reference, tolerance, steps, shorter) returns short
+      and Tube.new(reference, tolerance, steps, longer) returns long
+      and short.check(recording) returns before
+      and long.check(recording) returns after {
+    after.excursions.size <= before.excursions.size
+  }
+
+  if Tube.new(reference, tolerance, steps, shorter) returns tube
+      and tube.excursions_of(recording) returns parts
+      and reference.dropouts() returns reference_dropouts
+      and recording.dropouts() returns recording_dropouts {
+    spec joining = Joining { time: shorter, reference_dropouts, recording_dropouts }
+    a_longer_time_makes_no_more_events(joining, longer, parts, parts.size)
   }
 }
