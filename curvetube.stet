@@ -5,7 +5,7 @@ pub module
 import ./ceiling
 import ./curve { are_gaps_between, are_in_sequence, is_in_range }
 import ./excursions { are_in_order }
-import ./joining { Joining, take_in }
+import ./joining { Joining, are_made_of, are_separate_events, take_in }
 import ./section { Section, a_section_holds_what_follows_it, keep_to }
 import ./steps { measure }
 
@@ -175,6 +175,10 @@ pub fn Tube.check(self, recording: Curve) -> Report {
   claim every section in @sections { section.has_reported(recording.samples, result.excursions) }
   claim keep_to(result.excursions, @reference) and keep_to(result.excursions, recording)
   claim identical(result.excursions, @joined(@excursions_of(recording), recording))
+  claim if @joining_time is some(time) {
+    are_made_of(result.excursions, @excursions_of(recording), time)
+      and are_separate_events(result.excursions, time, @reference, recording)
+  }
 
   claim are_in_sequence(result.missing)
   claim every span in result.missing { span.start <= span.end and @reference.covers_all(span) }
@@ -238,6 +242,11 @@ fn Tube.joined(self, take parts: List<Excursion>, recording: Curve) -> List<Excu
 
   claim are_in_order(result) and result.is_empty() == (old parts).is_empty()
   claim take_in(result, old parts)
+  claim if @joining_time is some(time) {
+    are_made_of(result, old parts, time)
+      and are_separate_events(result, time, @reference, recording)
+  }
+
   claim keep_to(result, @reference) and keep_to(result, recording)
 
   time = @joining_time else return parts

@@ -7,11 +7,13 @@ import ./section { keep_to }
 // When two excursions in a row are one event.
 pub data Joining { time: F64, reference_dropouts: [Span], recording_dropouts: [Span] }
 
-// The signal isn't known to be back inside during a dropout, so nothing joins across one.
 fn Joining.connects(self, earlier: Excursion, later: Excursion) -> Bool {
-  between = Span { start: earlier.end, end: later.start }
-  earlier.side == later.side
-    and between.end - between.start <= @time
+  earlier.side == later.side and @bridges(Span { start: earlier.end, end: later.start })
+}
+
+// The signal isn't known to be back inside during a dropout, so nothing joins across one.
+fn Joining.bridges(self, between: Span) -> Bool {
+  between.end - between.start <= @time
     and not has_dropout(between, @reference_dropouts)
     and not has_dropout(between, @recording_dropouts)
 }
@@ -22,8 +24,12 @@ fn has_dropout(span: Span, dropouts: [Span]) -> Bool {
         and span.start <= span.end
         and curve.covers(span.start)
         and curve.covers(span.end) {
-      result == not curve.covers_all(span)
+      result or curve.covers_all(span)
     }
+  }
+
+  claim every curve: Curve {
+    if are_gaps_between(dropouts, curve.stretches) and curve.covers_all(span) { not result }
   }
 
   next = dropouts.partition_point(dropout => dropout.end <= span.start)
@@ -39,6 +45,42 @@ pub spec fn take_in(wholes: [Excursion], parts: [Excursion]) -> Bool {
         and part.end <= whole.end
         and whole.depth >= part.depth
     }
+  }
+}
+
+// Says whether each whole has its start, its end and its deepest point from parts on its side, and
+// no other time than theirs and what's briefly spent inside between two of them.
+pub spec fn are_made_of(wholes: [Excursion], parts: [Excursion], joining_time: F64) -> Bool {
+  every whole in wholes {
+    (any part in parts { part.side == whole.side and part.start == whole.start })
+      and (any part in parts { part.side == whole.side and part.end == whole.end })
+      and (any part in parts {
+        part.side == whole.side
+          and part.depth == whole.depth
+          and part.deepest_at == whole.deepest_at
+      })
+      and every i in 1..parts.size {
+        if whole.start < parts[i].start and parts[i - 1].end < whole.end {
+          parts[i - 1].side == whole.side
+            and parts[i].side == whole.side
+            and parts[i].start - parts[i - 1].end <= joining_time
+        }
+      }
+  }
+}
+
+// Says whether each two in a row are on different sides, too far apart, or parted by a dropout.
+pub spec fn are_separate_events(
+  wholes: [Excursion],
+  joining_time: F64,
+  reference: Curve,
+  recording: Curve,
+) -> Bool {
+  every i in 1..wholes.size {
+    wholes[i - 1].side != wholes[i].side
+      or not (wholes[i].start - wholes[i - 1].end <= joining_time)
+      or not reference.covers_all(Span { start: wholes[i - 1].end, end: wholes[i].start })
+      or not recording.covers_all(Span { start: wholes[i - 1].end, end: wholes[i].start })
   }
 }
 
@@ -72,7 +114,16 @@ pub fn Joining.join(self, parts: [Excursion]) -> List<Excursion> {
   proved require are_in_order(parts)
 
   claim are_in_order(result) and result.is_empty() == parts.is_empty()
-  claim take_in(result, parts)
+  claim take_in(result, parts) and are_made_of(result, parts, @time)
+  claim every reference: Curve {
+    every recording: Curve {
+      if are_gaps_between(@reference_dropouts, reference.stretches)
+          and are_gaps_between(@recording_dropouts, recording.stretches) {
+        are_separate_events(result, @time, reference, recording)
+      }
+    }
+  }
+
   claim result.size == @count_events(parts, parts.size)
   claim every curve: Curve {
     if @has_dropouts_of(curve) and keep_to(parts, curve) { keep_to(result, curve) }
@@ -81,8 +132,9 @@ pub fn Joining.join(self, parts: [Excursion]) -> List<Excursion> {
   var joined = List<Excursion>()
   for i, part in parts {
     invariant are_in_order(joined) and joined.is_empty() == (i == 0)
-    invariant if i > 0 { joined[joined.size - 1].end == parts[i - 1].end }
-    invariant take_in(joined, parts[..i])
+    invariant if i > 0 { identical(joined[joined.size - 1].end, parts[i - 1].end) }
+    invariant take_in(joined, parts[..i]) and are_made_of(joined, parts, @time)
+    invariant every j in 1..joined.size { not @connects(joined[j - 1], joined[j]) }
     invariant joined.size == @count_events(parts, i)
     invariant if i > 0 { joined[joined.size - 1].side == parts[i - 1].side }
     invariant every curve: Curve {
