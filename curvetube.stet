@@ -126,6 +126,10 @@ pub fn Tube.new(
 fn sections_around(reference: Curve, tolerance: Tolerance) -> List<Section> {
   proved require tolerance.is_valid()
 
+  claim result.size == reference.stretches.size and every i, section in result {
+    section.is_around(reference, reference.stretches[i], tolerance)
+  }
+
   mirrored = reference.mirrored()
   reference.stretches.map(stretch => Section(reference, mirrored, stretch, tolerance))
 }
@@ -217,6 +221,7 @@ pub fn Tube.check(self, recording: Curve) -> Report {
   }
 }
 
+// Returns the excursions as they are before any are joined.
 internal fn Tube.excursions_of(self, recording: Curve) -> List<Excursion> {
   claim are_in_order(result)
   claim result.is_empty() == @holds(recording)

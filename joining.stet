@@ -1,10 +1,12 @@
 // Joins the excursions that are parts of one event.
 
+part proofs/joining
+
 import ./curve { Curve, Span, are_gaps_between }
 import ./excursions { Excursion, are_in_order }
 import ./section { keep_to }
 
-// When two excursions in a row are one event.
+// Holds what decides whether two excursions in a row are one event.
 pub data Joining { time: F64, reference_dropouts: [Span], recording_dropouts: [Span] }
 
 fn Joining.connects(self, earlier: Excursion, later: Excursion) -> Bool {
@@ -81,32 +83,6 @@ pub spec fn are_separate_events(
       or not (wholes[i].start - wholes[i - 1].end <= joining_time)
       or not reference.covers_all(Span { start: wholes[i - 1].end, end: wholes[i].start })
       or not recording.covers_all(Span { start: wholes[i - 1].end, end: wholes[i].start })
-  }
-}
-
-pub spec fn Joining.has_dropouts_of(self, curve: Curve) -> Bool {
-  are_gaps_between(@reference_dropouts, curve.stretches)
-    or are_gaps_between(@recording_dropouts, curve.stretches)
-}
-
-// Counts the first `n` parts that don't join the one before.
-pub spec fn Joining.count_events(self, parts: [Excursion], n: Int) -> Int {
-  range_list(0, n).count(i => not (0 < i < parts.size and @connects(parts[i - 1], parts[i])))
-}
-
-pub proof fn a_longer_time_makes_no_more_events(
-  short: Joining,
-  longer: F64,
-  parts: [Excursion],
-  n: Int,
-) {
-  require short.time <= longer
-  decreases n
-
-  claim Joining { ..short, time: longer }.count_events(parts, n) <= short.count_events(parts, n)
-
-  if n > 0 {
-    a_longer_time_makes_no_more_events(short, longer, parts, n - 1)
   }
 }
 
