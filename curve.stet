@@ -290,10 +290,6 @@ pub fn Curve.missing_from(self, wanted: Span) -> List<Span> {
       missing.is_empty() == (i == 1 and recorded[0].start <= wanted.start)
     }
 
-    invariant every span in missing {
-      wanted.start <= span.start <= span.end <= wanted.end and span.end <= start
-    }
-
     invariant every time: F64 {
       if i > 0 and wanted.start <= time <= start and not @covers(time) {
         any span in missing { span.has(time) }

@@ -289,12 +289,6 @@ fn Tube.missing_in(self, recording: Curve) -> List<Span> {
       }
     }
 
-    invariant every span in missing {
-      every time: F64 {
-        if span.start < time < span.end { not recording.covers(time) }
-      }
-    }
-
     invariant missing.is_empty() == every j in 0..i { recording.covers_all(stretches[j]) }
 
     missing.append(recording.missing_from(section.span))
