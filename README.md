@@ -79,13 +79,44 @@ A dropout is the time strictly between two successive good readings that have a 
 
 **In a reference,** each stretch has the tube that it would have alone, so the time allowance doesn't reach across a dropout. In one, there's no band, nothing is judged and nothing is missing, and a step that shares time with one is refused. The report lists these dropouts as `unjudged`. They don't fail a recording, so look at them: almost anything passes against a reference that's mostly dropouts.
 
+## One event, one excursion
+
+A noisy signal near the tube's edge goes in and out many times. To read that as one excursion, give the tube a `joining_time`, from 0 to 1e300:
+
+```stet
+import signals/curvetube { Curve, Tolerance, Tube }
+
+fn main() {
+  reference = Curve.from_columns([0, 10], [0, 0])
+  tube = Tube.new(reference, Tolerance { time: 0.5, value: 1 }, joining_time: 2)
+
+  // This is above the tube from 0.5 to 1.5, and again from 3.25 to 4.75.
+  recording = Curve.from_columns([0, 1, 2, 3, 4, 5, 10], [0, 2, 0, 0, 4, 0, 0])
+  for each in tube.check(recording).excursions {
+    Console.print("{each.side} from {each.start} to {each.end}")
+    Console.print("by up to {each.depth}, at {each.deepest_at}")
+  }
+}
+```
+
+It prints:
+
+```
+above from 0.5 to 4.75
+by up to 3, at 4
+```
+
+When the signal comes back inside for no longer than the joining time, and then leaves again on the same side, that's one excursion, which takes in the time between. The time back inside is the later one's `start` minus the earlier one's `end`, in floats, so a joining time of 0 joins a signal that only touches the edge. Any number may join in a row. The whole has the `depth` and `deepest_at` of its deepest part, or of the first if they tie. Nothing else in the report changes, and nor does the band.
+
+Only neighbors in the report's list join, so an excursion on the other side keeps two apart. If one instant has excursions on both sides, those above count as first, whichever was read first. **Nothing joins across a dropout,** in either curve, since the signal isn't known to have been inside.
+
 ## The calls
 
 | Call | What it does |
 |-|-|
 | `Curve.new(samples)`, `Curve.from_columns(times, values)` | Makes a curve of straight lines between samples, at any spacing. Samples that share a time are a jump. It fails, and names the sample, if time runs backward or a number is NaN, infinite or beyond ±1e300. Both take `nan_is_lost` and `longest_pause`, as above, and an error's index counts lost readings too. |
 | `curve.dropouts()` | Lists the dropouts in time order. `curve.stretches` has the unbroken stretches, and `curve.samples` the good readings. |
-| `Tube.new(reference, tolerance, steps)` | Builds the tube, which can check any number of recordings. `steps` may be left out. It fails for an empty reference, a negative allowance, or a step that's malformed, outside the reference or in one of its dropouts. |
+| `Tube.new(reference, tolerance, steps, joining_time)` | Builds the tube, which can check any number of recordings. `steps` and `joining_time` may be left out. It fails for an empty reference, an allowance or a joining time that isn't from 0 to 1e300, or a step that's malformed, outside the reference or in one of its dropouts. |
 | `tube.check(recording)` | Returns a `Report`, with `excursions`, `missing`, `unjudged` and `steps`. |
 | `report.passes()` | Says that there's no excursion and no missing time. Steps and unjudged time don't count. |
 | `tube.band_at(time)` | Returns the tube's `low` and `high` edges, each as the nearest F64, as for a plot. Any value that passes is in that band. It's none where the reference doesn't cover the time. |
@@ -108,7 +139,7 @@ Times and values are F64s, in any units that you like.
 
 A step's levels and the edges of its settling band are rounded to F64s too. So a signal that stops just on a level may count as short of it: in a step from 1 to 0, one that stops at 0.1 has no rise time, because `1 - 0.9 < 0.1`. Whether the signal is past `to`, or outside that band, is decided exactly, even where a step starts or ends between samples, and only the last digits of an overshoot or a settling time are rounded. The rise time goes by the nearest F64 to the signal's value there. Rise and settling times don't depend on when the clock started, so you can use times since 1970.
 
-**Speed.** Time and memory grow with the number of samples, however wide the tube is, and however many dropouts there are. A million samples in each curve take about 0.2 seconds, a second with half a million excursions or 100,000 dropouts, and 2 seconds if every reading is a lone one. Close calls need exact arithmetic, which is slower: about 10 seconds for a recording that cuts across a million notches in the tube, and 40 for one that stays within rounding of a sloping edge. Each step reads all of its own samples, so a thousand steps that each span the same million take over 10 seconds. `band_at` takes about 3 microseconds.
+**Speed.** Time and memory grow with the number of samples, however wide the tube is, however many dropouts there are, and however many excursions join. A million samples in each curve take about 0.2 seconds, a second with half a million excursions or 100,000 dropouts, and 2 seconds if every reading is a lone one. Close calls need exact arithmetic, which is slower: about 10 seconds for a recording that cuts across a million notches in the tube, and 40 for one that stays within rounding of a sloping edge. Each step reads all of its own samples, so a thousand steps that each span the same million take over 10 seconds. `band_at` takes about 3 microseconds.
 
 ## What's proved
 
@@ -121,13 +152,16 @@ These hold for every call that returns.
 - **Excursions are in time order,** and none starts before an earlier one ends. Where rounding would make two overlap, they're trimmed to meet. That loses no time and no excursion, and changes no side or depth.
 - **Time that the reference covers and the recording doesn't is reported as missing,** and that recording doesn't pass. Missing spans are in time order, and don't overlap. No time inside one was recorded, and the reference covers all of it.
 - **The unjudged spans are just the reference's dropouts,** in order. There's a band exactly where the reference covers the time.
-- **An excursion never spans a dropout.** It lies within one unbroken stretch of each curve.
+- **An excursion never spans a dropout.** It lies within one unbroken stretch of each curve, whatever the joining time is.
+- **Joining never changes whether a recording passes, and hides nothing.** Each excursion that you'd get without it lies within one on the same side that's at least as deep.
+- **A longer joining time never gives more excursions,** and nor does giving one where there was none.
+- **Just what should join does.** Two in a row that stay separate are on different sides, more than the joining time apart, or parted by a dropout. A joined excursion has its start, its end and its deepest point from parts on its side. Any other time that it takes in is between two such parts, which are no more than the joining time apart.
 - **Each marked step is reported,** in order, and is measured on the recording exactly when one of its unbroken stretches has the whole step. For both curves, counting the step's samples and the signal at its start and end:
   - The peak is one of those points, and none has a rounded value that's past it.
   - The overshoot is the largest that any of them has, and is 0 only if none is past `to`.
   - The settling time falls between the last one outside the band and the next. It's 0 if there's no such point, and none exactly when the signal ends outside.
 - A curve is accepted exactly when its numbers and any longest pause are in range, its times are in order and any columns are equally long. A NaN value is only allowed with `nan_is_lost`. The curve holds just the good readings, and joins two neighbors at different times exactly when both are good and their pause isn't too long.
-- A tube is accepted exactly when its reference, allowances and steps are valid, and each step is within one unbroken stretch. Any allowances from 0 to 1e300 are. Which steps are valid is only tested.
+- A tube is accepted exactly when its reference, allowances, steps and any joining time are valid, and each step is within one unbroken stretch. Any allowances and joining time from 0 to 1e300 are. Which steps are valid is only tested.
 
 ### Where the proofs stop
 
@@ -138,11 +172,12 @@ The prover can follow comparisons of floats, but not the exact arithmetic that s
 - That one line is "at least as far out" as another is judged from their ends, by `Line.is_plainly_under`, which `find_overrun` also trusts.
 - The signal's value where a step starts or ends between two samples is whatever `Line.nearest_value_at` returns. If that equals `to` or an edge of the band, `Line.is_higher_at` says which side the signal is on, and an overshoot there is whatever `Line.share_past` returns.
 
-The claims are on `Tube.new`, `Tube.check` and `Tube.band_at` in curvetube.stet, and in proved.stet. Those about curves are in curve.stet, and those about trimming are on `put_in_order` in excursions.stet.
+The claims are on `Tube.new`, `Tube.check` and `Tube.band_at` in curvetube.stet, and in proved.stet. Those about curves are in curve.stet, those about joining use the terms in joining.stet, and those about trimming are on `put_in_order` in excursions.stet.
 
 ## What's only tested
 
-- That an excursion's start, end, `depth` and `deepest_at` are right, that one between samples is found, and that each is a single unbroken stretch. They're compared with a slow model in exact fractions, on random curves with many jumps, ties, near misses, huge spikes and dropouts, in units from about 1e-270 to 1e271. The edges that `band_at` returns are compared with it too, and with what `check` says of the floats around them.
+- That an excursion's start, end, `depth` and `deepest_at` are right, that one between samples is found, and that without a joining time each is a single unbroken stretch. They're compared with a slow model in exact fractions, on random curves with many jumps, ties, near misses, huge spikes and dropouts, in units from about 1e-270 to 1e271. The edges that `band_at` returns are compared with it too, and with what `check` says of the floats around them.
+- That the first of a joined excursion's deepest parts gives its `deepest_at`, and that a joining time leaves the band, the missing and unjudged time and the step measures just as they were. Joined excursions are compared with a slow model, on random curves with jumps, ties and dropouts.
 - That two missing spans which meet at a reading stay separate, which sample an error names, and that the work grows only with the number of readings.
 - That trimming an overlap moves a time by less than a millionth of the interval between two samples.
 - The two laws, on lines that nearly touch, and on numbers from 5e-324 to 2e300.
