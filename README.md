@@ -143,34 +143,53 @@ A step's levels and the edges of its settling band are rounded to F64s too. So a
 
 ## What's proved
 
-These hold for every call that returns.
+These hold for every call that returns. **It isn't proved that an excursion between two samples is found, or that any excursion's times and depth are right.** That's only tested, and "Where the proofs stop" says more.
 
-- **A curve passes against itself,** with any allowances and any dropouts. Where neither curve has a dropout, a recording also has no excursion if it has as many samples as the reference, and each is within both allowances of the matching one.
-- **Widening an allowance never turns a pass into a failure,** whatever dropouts either curve has, given two laws that are only tested (see below). It's proved without them that each line of the narrower tube's edge has one of the wider tube's that's at least as far out.
+Passing and failing:
+
+- **A curve passes against itself,** with any allowances and any dropouts.
+- **A close copy has no excursion.** That's a recording with as many samples as the reference, each within both allowances of the matching one, where neither curve has a dropout.
+- **Widening an allowance never turns a pass into a failure,** whatever dropouts either curve has. The proof assumes two laws that are only tested (see below).
 - **A sample that's outside the tube fails,** even a lone one. Its time is in an excursion, and the report has an excursion on its side.
-- **Nothing is skipped.** A report has no excursion exactly when every sample, and every line between two in an unbroken stretch, is found to be inside each piece of the tube that it shares time with. Those pieces are the edges of what the allowances sweep along each unbroken stretch of the reference.
-- **Excursions are in time order,** and none starts before an earlier one ends. Where rounding would make two overlap, they're trimmed to meet. That loses no time and no excursion, and changes no side or depth.
-- **Time that the reference covers and the recording doesn't is reported as missing,** and that recording doesn't pass. Missing spans are in time order, and don't overlap. No time inside one was recorded, and the reference covers all of it.
-- **The unjudged spans are just the reference's dropouts,** in order. There's a band exactly where the reference covers the time.
-- **An excursion never spans a dropout.** It lies within one unbroken stretch of each curve, whatever the joining time is.
-- **Joining never changes whether a recording passes, and hides nothing.** Each excursion that you'd get without it lies within one on the same side that's at least as deep.
+- **Nothing is left out of the comparison.** Each sample, and each line between two in an unbroken stretch, is compared with both edges of the tube wherever they share time. The report has an excursion exactly when one of those comparisons says "outside". That each comparison is right is only tested.
+
+Excursions, and missing and unjudged time:
+
+- **Excursions are listed in order of their reported times, and never overlap.** Two that would overlap are trimmed to meet. That drops no excursion and changes no side or depth, and any time that one loses goes to another. That only a rounding's worth of time moves is only tested.
+- **An excursion never spans a dropout,** in either curve, whatever the joining time is.
+- **Time that the reference covers and the recording doesn't is reported as missing,** and that recording doesn't pass. No other time is, apart from a span's two ends. Missing spans are in time order, and don't overlap.
+- **The unjudged spans are just the reference's dropouts,** in order. `band_at` gives a band exactly where the reference covers the time.
+
+With a joining time:
+
+- **Joining never changes whether a recording passes.**
+- **Joining hides nothing.** Each excursion that you'd get without it lies within one on the same side that's at least as deep.
 - **A longer joining time never gives more excursions,** and nor does giving one where there was none.
-- **Just what should join does.** Two in a row that stay separate are on different sides, more than the joining time apart, or parted by a dropout. A joined excursion has its start, its end and its deepest point from parts on its side. Any other time that it takes in is between two such parts, which are no more than the joining time apart.
-- **Each marked step is reported,** in order, and is measured on the recording exactly when one of its unbroken stretches has the whole step. For both curves, counting the step's samples and the signal at its start and end:
-  - The peak is one of those points, and none has a rounded value that's past it.
-  - The overshoot is the largest that any of them has, and is 0 only if none is past `to`.
-  - The settling time falls between the last one outside the band and the next. It's 0 if there's no such point, and none exactly when the signal ends outside.
-- A curve is accepted exactly when its numbers and any longest pause are in range, its times are in order and any columns are equally long. A NaN value is only allowed with `nan_is_lost`. The curve holds just the good readings, and joins two neighbors at different times exactly when both are good and their pause isn't too long.
-- A tube is accepted exactly when its reference, allowances, steps and any joining time are valid, and each step is within one unbroken stretch. Any allowances and joining time from 0 to 1e300 are. Which steps are valid is only tested.
+- **Neighbors in the list join when they should.** Two stay separate only if they're on different sides, more than the joining time apart, or parted by a dropout.
+- **Joining adds only the time between parts** that are on the same side, and no more than the joining time apart. A joined excursion takes its start, its end and its deepest point from parts on its side.
+
+Steps:
+
+- **Each marked step is reported,** in order. It's measured on the recording exactly when one unbroken stretch of the recording has the whole step.
+- **The peak, overshoot and settling time agree with the step's points,** in both curves. Those points are its samples, and the signal at its start and end. The rise time is only tested.
+  - The peak is one of the points, and no point's rounded value is past it.
+  - The overshoot is the largest that any point has, and is 0 only if none is past `to`.
+  - The settling time falls between the last point outside the settling band and the next. It's 0 if no point is outside, and none exactly when the signal ends outside.
+
+What's accepted:
+
+- **A curve is accepted exactly when it's valid:** its numbers and any longest pause are in range, its times are in order, and any columns are equally long. A NaN value is only allowed with `nan_is_lost`.
+- **A curve holds just the good readings.** A line connects two neighbors at different times exactly when both are good and their pause isn't too long.
+- **A tube is accepted exactly when it's valid:** its reference isn't empty, its allowances and any joining time are from 0 to 1e300, and each step is well formed and within one unbroken stretch. Which steps count as well formed is only tested.
 
 ### Where the proofs stop
 
-The prover can follow comparisons of floats, but not the exact arithmetic that says which side of a slope a point is on. So these parts are only tested:
+The prover can follow comparisons of floats, but not the exact arithmetic that says which side of a slope a point is on. So the proofs take these on trust, and they're only tested:
 
-- "Outside" a sloping edge means that `Line.gap_over` says so, and "found to be inside" means that `find_overrun` does. For a sample against a level edge, no such trust is needed.
-- The proof about widening assumes two laws of `find_overrun`, in overrun_laws.stet. A signal that's clear of some lines is clear of higher ones, and one that's clear before and after some time is clear throughout.
-- That one line is "at least as far out" as another is judged from their ends, by `Line.is_plainly_under`, which `find_overrun` also trusts.
-- The signal's value where a step starts or ends between two samples is whatever `Line.nearest_value_at` returns. If that equals `to` or an edge of the band, `Line.is_higher_at` says which side the signal is on, and an overshoot there is whatever `Line.share_past` returns.
+- **Whether the line between two samples leaves the tube,** even where the tube's edge is level (`find_overrun`). A check could miss an excursion between samples, and still meet all of the rules above.
+- **Whether a sample is outside a sloping edge** (`Line.gap_over`). For a sample against a level edge, that's proved.
+- **The two laws behind widening,** in overrun_laws.stet. A signal that stays under an edge stays under a higher one, and one that stays under before and after some time stays under throughout. Without those laws, it's still proved that widening moves neither edge of the tube in, going by the ends of each edge's lines (`Line.is_plainly_under`, which is tested).
+- **The signal where a step starts or ends between two samples:** its value, its overshoot, and which side it's on if that value rounds to `to` or to an edge of the settling band (corner.stet and line.stet).
 
 The claims are on `Tube.new`, `Tube.check` and `Tube.band_at` in curvetube.stet, and in proved.stet. Those about curves are in curve.stet, those about joining use the terms in joining.stet, and those about trimming are on `put_in_order` in excursions.stet.
 
