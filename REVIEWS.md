@@ -16,3 +16,17 @@
 4. **Should one lost reading part an event?** Nothing joins across a dropout, which the ticket doesn't mention. Take a 1 kHz log that sits at 1.2 for half a second, and loses one reading in 50. It has 11 excursions, even with a joining time of 1.
 
 I also tried the gaps that the owner has already settled, and they're as documented: a run that stops 2e-14 early fails, and 0.8 is outside 0.7 ± 0.1.
+
+## 2027-01-07, at db4d600: no bug found
+
+**What I tried,** from separate projects, looking where the review above didn't:
+- Using the package as others would: its own release, a caller's release, a caller's test with 100,000 readings, eight tasks that share one tube, and the demo. 30,000 cases gave the same answers, bit for bit, from `stet run`, a build, a release, JavaScript and Wasm.
+- 60,000 drawn cases against a new model in exact fractions, on numbers that round: decimals, clocks since 1970, neighboring floats, and 5e-324 beside 1e300 in one curve. Nothing panicked, and every count of excursions, depth, peak, overshoot and settling time agreed. Excursions' times, bands and rise times differed only where values are under 1e-300 apart, or, for a rise time, by under 1e-14 of the step's length. I count neither as a bug.
+- 400 pairs of 1,500 readings, with many ties and some dropouts. The excursions were the same when I added readings along the lines, repeated readings, ran time backward, turned both curves upside down, or checked a recording in two halves. Wider allowances only shrank them, and joining matched the ticket's rule.
+- 35 timings at a million readings, changing one allowance or the joining time, on a stepped noisy sensor, a pulse train, a decay to zero, and logs that each lose 30%. Those took 2 s at most. One ramp sampled at two sets of times took up to 28 s with no value allowance, which is within what the README says, and a reference that ends at time 1e300 took 6 s.
+
+**For the owner to decide,** besides the four above, which are still open. Each follows the README. The allowances are 0.5 in time and 1 in value.
+
+5. **Should a signal that's still ringing count as settled?** Against the reference (0, 0) (1, 8) (10, 8), mark a step from level 0 to 8, from time 0 to 10. The recording (0, 0) (1, 12) (3, 4) (5, 12) (7, 4) (9, 12) (10, 8) swings as widely at the end as at the start, but has a settling time of 9.96, since it's crossing the band just as the step ends. If the step ends at 9.9, it has none. A caller who only asks whether there's a settling time would accept it.
+6. **Should the time allowance excuse a shift at the reference's ends?** Against the ramp (0, 0) (10, 100), the recording (-1, -7.5) (11, 112.5) is the same ramp 0.25 early, which is half the allowance. It fails, above from 9.85 to 10 with depth 1.5, since the reference has no later point to match it with. So a reference that's cut while the signal is moving fast can fail a good run. The README doesn't warn of this.
+7. **Should one stray reading set the rise time?** Against the reference (0, 0) (4, 0) (5, 8) (10, 8), mark a step from level 0 to 8, from time 4 to 10. The recording (0, 0) (4, 0) (4.01, 8) (4.02, 0) (9, 8) (10, 8) has a rise time of 0.008, a hundred times as fast as the reference's. Without its stray reading at 4.01, it takes about 4. Its excursions and settling time do show that it's slow.
