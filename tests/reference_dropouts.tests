@@ -1,5 +1,5 @@
 import curvetube { Band, Excursion, Step, Tolerance, Tube }
-import ./helpers { curve_of, ends_of, log_of, lost }
+import ./helpers { curve_of, ends_of, log_of, lost, tube_of }
 
 const broken: List<(F64, F64)> = [(0, 0), (4, 0), (5, lost), (6, 8), (10, 8)]
 
@@ -54,6 +54,31 @@ test "a step that shares time with a dropout is refused, and one that only touch
     touching[0],
     Step { ..step, start, end },
   ]) fails :step_outside_reference(1)
+}
+
+test "the time after a reference's last good reading is unjudged" {
+  reference = log_of(List.filled_by(11, i => (F64(i), if i < 2 { 0 } else { lost })))
+  tube = Tube.new(reference, Tolerance { time: 0.5, value: 1 })
+  report = tube.check(curve_of([(0, 0), (1, 0), (2, 99), (10, 99)]))
+  expect report.passes() and report.excursions == [] and report.missing == []
+  expect ends_of(report.unjudged) == [(1, 10)]
+  expect reference.dropouts() == [] and tube.band_at(5) is none
+}
+
+test "so is the time before its first, and spans that meet at a lone reading stay separate" {
+  patchy = log_of([(0, lost), (2, 0), (3, 0), (4, lost), (5, 0), (8, lost)])
+  itself = Tube.new(patchy, Tolerance { time: 0.5, value: 1 }).check(patchy)
+  expect itself.passes() and ends_of(itself.unjudged) == [(0, 2), (3, 5), (5, 8)]
+
+  recorded = tube_of([(0, 0), (10, 0)], time: 0.5, value: 1).check(patchy)
+  expect ends_of(recorded.missing) == [(0, 2), (3, 5), (5, 10)] and recorded.unjudged == []
+}
+
+test "a lost reading at the time of the first or last good one leaves nothing unjudged" {
+  reference = log_of([(0, lost), (0, 0), (10, 0), (10, lost)])
+  tube = Tube.new(reference, Tolerance { time: 0.5, value: 1 })
+  report = tube.check(curve_of([(0, 0), (10, 0)]))
+  expect report.passes() and report.unjudged == []
 }
 
 test "a reference with no good reading is empty" {
