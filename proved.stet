@@ -112,6 +112,28 @@ proof fn a_steady_section_has_level_edges(section: Section, level: F64, point: S
   prove every top in section.mirrored_lower.tops { top.value == -level + allowance }
 }
 
+// This starts from the readings, so that it also covers any that a curve leaves out. A time that
+// both curves cover is judged.
+pub proof fn every_moment_is_judged_missing_or_unjudged(
+  readings: List<Sample>,
+  nan_is_lost: Bool,
+  longest_pause: F64?,
+  tube: Tube,
+  recording: Curve,
+  time: F64,
+) {
+  require readings.size > 0
+
+  claim if Curve.new(readings, nan_is_lost, longest_pause) returns reference
+      and identical(tube.reference, reference)
+      and tube.check(recording) returns report {
+    (readings[0].time <= time <= readings[readings.size - 1].time)
+      == ((reference.covers(time) and recording.covers(time))
+        or (any span in report.missing { span.has(time) })
+        or any span in report.unjudged { span.has(time) })
+  }
+}
+
 pub spec fn is_widened(wide: Tube, narrow: Tube) -> Bool {
   identical(wide.reference, narrow.reference)
     and narrow.tolerance.time <= wide.tolerance.time

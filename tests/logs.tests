@@ -48,6 +48,14 @@ pub fn Logbook.dropouts(self) -> List<(Int, Int)> {
   dropouts
 }
 
+// Returns the dropouts, and any time between either end of the log and its nearest good reading.
+pub fn Logbook.unjudged(self) -> List<(Int, Int)> {
+  points = @good_points()
+  before = (@entries[0].point.time, points[0].time)
+  after = (points[points.size - 1].time, @entries[@entries.size - 1].point.time)
+  (@dropouts() + [before, after]).filter(((start, end)) => start != end).sorted()
+}
+
 // Groups the good readings by how many dropouts come before them.
 pub fn Logbook.stretches(self) -> List<List<Point>> {
   (points, dropouts) = (@good_points(), @dropouts())

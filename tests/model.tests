@@ -322,7 +322,8 @@ test "dropouts, missing and unjudged time, and the band agree with the model" (s
 
   tube = Tube.new(reference.curve(), Tolerance { time: 3, value: 1 })
   report = tube.check(actual.curve())
-  expect ends_of(report.unjudged) == dropouts
+  expect ends_of(report.unjudged)
+    == reference.unjudged().map(((start, end)) => (F64(start), F64(end)))
   expect ends_of(report.missing) == missing_spans(reference, actual)
 
   for half in -1..200 {
