@@ -15,6 +15,7 @@
 9. Joining never changes whether my recording passes.
 10. Joining hides nothing. Each excursion that I'd get without it lies within one on the same side that's at least as deep.
 11. A longer joining time never gives me more excursions.
+12. Every moment from my reference's first reading to its last, lost or good, is judged, or is reported as missing or unjudged. No time that the reference covers is called unjudged, apart from a span's ends.
 
 ## Other rules
 - Without a joining time, a recording that touches the tube's edge from outside has two excursions, one ending as the next starts.
@@ -26,7 +27,8 @@
 - An empty recording is missing wherever the reference covers. An empty curve can't be a reference, since anything would pass against it.
 - A missing span includes its ends, though the recording may have a sample at one. It's a single instant where the recording misses a lone reading of the reference.
 - The time allowance excuses no missing time, however short.
-- A report lists all of the reference's dropouts as unjudged, even those that the recording doesn't reach.
+- A report lists all of the reference's unjudged time, even what the recording doesn't reach. Two spans that meet at a lone reading stay separate.
+- Two curves with the same good readings aren't equal if they lost different time at either end, since they give different reports as references. A curve with no good reading equals the empty one.
 - A longest pause that isn't from 0 to 1e300 is refused before any reading's numbers are looked at.
 - A jump at a step's start belongs to that step, and one at its end doesn't.
 - Steps may overlap, and are reported in the order they were marked.

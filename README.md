@@ -77,7 +77,7 @@ A dropout is the time strictly between two successive good readings that have a 
 
 **In a recording,** a dropout is `missing` wherever the reference covers it, so the recording fails. Every good reading is still judged, and an excursion stops where a dropout starts. A step that shares time with a dropout isn't measured, but one that starts or ends just at its edge is.
 
-**In a reference,** each stretch has the tube that it would have alone, so the time allowance doesn't reach across a dropout. In one, there's no band, nothing is judged and nothing is missing, and a step that shares time with one is refused. The report lists these dropouts as `unjudged`. They don't fail a recording, so look at them: almost anything passes against a reference that's mostly dropouts.
+**In a reference,** each stretch has the tube that it would have alone, so the time allowance doesn't reach across a dropout. In one, there's no band, nothing is judged and nothing is missing, and a step that shares time with one is refused. The report lists these dropouts as `unjudged`, in time order, along with any time from the reference's first reading to its first good one, and from its last good reading to its last. Unjudged time doesn't fail a recording, so look at it: almost anything passes against a reference that's mostly lost.
 
 ## One event, one excursion
 
@@ -115,7 +115,7 @@ Only neighbors in the report's list join, so an excursion on the other side keep
 | Call | What it does |
 |-|-|
 | `Curve.new(samples)`, `Curve.from_columns(times, values)` | Makes a curve of straight lines between samples, at any spacing. Samples that share a time are a jump. It fails, and names the sample, if time runs backward or a number is NaN, infinite or beyond ±1e300. Both take `nan_is_lost` and `longest_pause`, as above, and an error's index counts lost readings too. |
-| `curve.dropouts()` | Lists the dropouts in time order. `curve.stretches` has the unbroken stretches, and `curve.samples` the good readings. |
+| `curve.dropouts()` | Lists the dropouts in time order. `curve.stretches` has the unbroken stretches, and `curve.samples` the good readings. `curve.logged` runs from the first reading to the last, lost or good, and is none if none is good. |
 | `Tube.new(reference, tolerance, steps, joining_time)` | Builds the tube, which can check any number of recordings. `steps` and `joining_time` may be left out. It fails for an empty reference, an allowance or a joining time that isn't from 0 to 1e300, or a step that's malformed, outside the reference or in one of its dropouts. |
 | `tube.check(recording)` | Returns a `Report`, with `excursions`, `missing`, `unjudged` and `steps`. |
 | `report.passes()` | Says that there's no excursion and no missing time. Steps and unjudged time don't count. |
@@ -158,7 +158,9 @@ Excursions, and missing and unjudged time:
 - **Excursions are listed in order of their reported times, and never overlap.** Two that would overlap are trimmed to meet. That drops no excursion and changes no side or depth, and any time that one loses goes to another. That only a rounding's worth of time moves is only tested.
 - **An excursion never spans a dropout,** in either curve, whatever the joining time is.
 - **Time that the reference covers and the recording doesn't is reported as missing,** and that recording doesn't pass. No other time is, apart from a span's two ends. Missing spans are in time order, and don't overlap.
-- **The unjudged spans are just the reference's dropouts,** in order. `band_at` gives a band exactly where the reference covers the time.
+- **Every moment from the reference's first reading to its last, lost or good, is judged, or is reported as missing or unjudged.** No other moment is.
+- **No time that the reference covers is unjudged,** apart from a span's two ends. Each of its dropouts is one unjudged span. The spans are in time order, don't overlap, and all have some length.
+- `band_at` gives a band exactly where the reference covers the time.
 
 With a joining time:
 
@@ -197,7 +199,7 @@ The claims are on `Tube.new`, `Tube.check` and `Tube.band_at` in curvetube.stet,
 
 - That an excursion's start, end, `depth` and `deepest_at` are right, that one between samples is found, and that without a joining time each is a single unbroken stretch. They're compared with a slow model in exact fractions, on random curves with many jumps, ties, near misses, huge spikes and dropouts, in units from about 1e-270 to 1e271. The edges that `band_at` returns are compared with it too, and with what `check` says of the floats around them.
 - That the first of a joined excursion's deepest parts gives its `deepest_at`, and that a joining time leaves the band, the missing and unjudged time and the step measures just as they were. Joined excursions are compared with a slow model, on random curves with jumps, ties and dropouts.
-- That two missing spans which meet at a reading stay separate, which sample an error names, and that the work grows only with the number of readings.
+- That two missing or unjudged spans which meet at a reading stay separate, that the time lost at either end of a reference is a single span, which sample an error names, and that the work grows only with the number of readings.
 - That trimming an overlap moves a time by less than a millionth of the interval between two samples.
 - The two laws, on lines that nearly touch, and on numbers from 5e-324 to 2e300.
 - The rise time, the exact moment of settling between two samples, and which of two peaks that round to the same value is reported. All of a step's measures are compared with an exact model on random curves, with clocks that start as far out as 2^52, and with the textbook's first- and second-order systems. The peak's time, the overshoot and the settling time are also compared where values between samples round to the target or the band's edge.

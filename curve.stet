@@ -27,9 +27,16 @@ pub data Span { start: F64, end: F64 }
 pub type Curve {
   pub readonly samples: List<Sample>,  // Only the good readings.
   pub readonly stretches: List<Span>,  // The unbroken ones, with a dropout between each two.
+
+  // From the first reading to the last, lost or good. It's none unless there's a good one.
+  pub readonly logged: Span?,
 }
   claim is_valid(@samples) and are_apart(@stretches)
   claim are_stretches_of(@stretches, @samples)
+  claim (@logged is none) == @stretches.is_empty()
+  claim every stretch in @stretches {
+    @logged is some(span) and span.start <= stretch.start and stretch.end <= span.end
+  }
 
 pub spec fn are_apart(spans: [Span]) -> Bool {
   (every span in spans { span.start <= span.end }) and every later in 0..spans.size {
@@ -92,15 +99,20 @@ pub fn Curve.new(
     if index > 0 and sample.time < samples[index - 1].time { fail :out_of_order(index) }
   }
 
+  if samples.all(sample => sample.is_lost()) {
+    return Curve { samples: [], stretches: [], logged: none }
+  }
+
+  logged = Span { start: samples[0].time, end: samples[samples.size - 1].time }
+
   // Nothing can break this curve, which saves going over it again.
-  if not nan_is_lost and longest_pause is none and not samples.is_empty() {
-    whole = Span { start: samples[0].time, end: samples[samples.size - 1].time }
-    return Curve { samples, stretches: [whole] }
+  if not nan_is_lost and longest_pause is none {
+    return Curve { samples, stretches: [logged], logged }
   }
 
   stretches = find_stretches(samples, longest_pause)
   samples.retain(sample => not sample.is_lost())
-  Curve { samples, stretches }
+  Curve { samples, stretches, logged }
 }
 
 pub fn Curve.from_columns(
@@ -165,6 +177,7 @@ spec fn are_acceptable(readings: [Sample], nan_is_lost: Bool, longest_pause: F64
 // It has just the good readings, and joins just the neighbors that are both good and close enough.
 spec fn Curve.is_made_from(self, readings: [Sample], longest_pause: F64?) -> Bool {
   identical(@samples[..], readings.filter(reading => not reading.value.is_nan()))
+    and (if @samples.size > 0 { @logged is some(span) and span.is_span_of(readings) })
     and every i in 1..readings.size {
       if readings[i - 1].time < readings[i].time {
         @covers_all(Span { start: readings[i - 1].time, end: readings[i].time })
@@ -197,6 +210,39 @@ pub fn Curve.dropouts(self) -> List<Span> {
     start: @stretches[i].end,
     end: @stretches[i + 1].start,
   })
+}
+
+// Returns the dropouts, with any time that's lost before the first good reading or after the last.
+internal fn Curve.lost_time(self) -> List<Span> {
+  claim @has_lost_just(result)
+
+  logged = @logged else return []
+  prove identical(@stretches_during(logged), @stretches[..])
+  @missing_from(logged)
+}
+
+// Says whether the spans are the time that's logged and not covered, with one for each dropout.
+pub spec fn Curve.has_lost_just(self, spans: [Span]) -> Bool {
+  logged = @logged else return spans.is_empty()
+  are_in_sequence(spans)
+    and (every span in spans { logged.start <= span.start < span.end <= logged.end })
+    and has_gaps_between(spans, @stretches)
+    and (every time: F64 {
+      if logged.has(time) and not @covers(time) {
+        any span in spans { span.has(time) }
+      }
+    })
+    and every span in spans {
+      every time: F64 {
+        if span.start < time < span.end { not @covers(time) }
+      }
+    }
+}
+
+spec fn has_gaps_between(gaps: [Span], spans: [Span]) -> Bool {
+  every i in 1..spans.size {
+    any gap in gaps { gap.start == spans[i - 1].end and gap.end == spans[i].start }
+  }
 }
 
 pub spec fn are_gaps_between(gaps: [Span], spans: [Span]) -> Bool {
@@ -278,12 +324,19 @@ pub fn Curve.missing_from(self, wanted: Span) -> List<Span> {
     }
   }
 
+  claim has_gaps_between(result, @stretches_during(wanted))
+  claim every span in result {
+    span.start < span.end or @stretches_during(wanted).is_empty()
+  }
+
   recorded = @stretches_during(wanted)
   if recorded.is_empty() { return [wanted] }
 
   var missing = List<Span>(), start = wanted.start
   for i, stretch in recorded {
     invariant start == if i == 0 { wanted.start } else { recorded[i - 1].end }
+    invariant has_gaps_between(missing, recorded[..i])
+    invariant every span in missing { span.start < span.end }
     invariant if i == 0 {
       missing.is_empty()
     } else {
@@ -318,6 +371,7 @@ pub fn Curve.mirrored(self) -> Curve {
   Curve {
     samples: @samples.map(sample => Sample { time: sample.time, value: -sample.value }),
     stretches: @stretches,
+    logged: @logged,
   }
 }
 

@@ -24,6 +24,7 @@ pub type Response = steps.Response
 pub type Tube {
   pub readonly span: Span,  // From the reference's first sample to its last.
   internal readonly sections: List<Section>,
+  dropouts: List<Span>,
   unjudged: List<Span>,
   marks: List<Mark>,
   pub readonly joining_time: F64?,
@@ -36,7 +37,7 @@ pub type Tube {
   claim @sections.size == @reference.stretches.size and every i, section in @sections {
     section.is_around(@reference, @reference.stretches[i], @tolerance)
   }
-  claim are_gaps_between(@unjudged, @reference.stretches)
+  claim are_gaps_between(@dropouts, @reference.stretches) and @reference.has_lost_just(@unjudged)
   claim every mark in @marks { mark.reference.is_true_of(@reference, mark.step) }
 
 pub spec fn Tube.marked(self) -> [Step] { @marks.map(mark => mark.step) }
@@ -84,7 +85,7 @@ pub fn Tube.new(
   // The joining time and the steps have no say in the tube's shape.
   claim if succeeds {
     identical(result.sections, sections_around(reference, tolerance))
-      and identical(result.unjudged, reference.dropouts())
+      and identical(result.dropouts, reference.dropouts())
   }
 
   spec can_join = if joining_time is some(time) { 0 <= time <= 1e300 }
@@ -115,7 +116,8 @@ pub fn Tube.new(
   Tube {
     span,
     sections: sections_around(reference, tolerance),
-    unjudged: reference.dropouts(),
+    dropouts: reference.dropouts(),
+    unjudged: reference.lost_time(),
     marks,
     joining_time,
     reference: proof_only(reference),
@@ -149,7 +151,7 @@ pub fn Tube.band_at(self, time: F64) -> Band? {
 pub data Report {
   excursions: List<Excursion>,  // In time order. One may end just as the next starts.
   missing: List<Span>,  // What the reference covers and the recording doesn't, in time order.
-  unjudged: List<Span> = [],  // The reference's dropouts, in time order.
+  unjudged: List<Span> = [],  // The reference's dropouts and lost ends, in time order.
   steps: List<StepReport>,  // In the order they were marked.
 }
 
@@ -200,7 +202,7 @@ pub fn Tube.check(self, recording: Curve) -> Report {
 
   claim result.missing.is_empty()
     == every stretch in @reference.stretches { recording.covers_all(stretch) }
-  claim are_gaps_between(result.unjudged, @reference.stretches)
+  claim @reference.has_lost_just(result.unjudged)
 
   claim identical(result.steps.map(each => each.step), @marked())
   claim every each in result.steps {
@@ -256,7 +258,7 @@ fn Tube.joined(self, take parts: List<Excursion>, recording: Curve) -> List<Excu
 
   time = @joining_time else return parts
   dropouts = recording.dropouts()
-  Joining { time, reference_dropouts: @unjudged, recording_dropouts: dropouts }.join(parts)
+  Joining { time, reference_dropouts: @dropouts, recording_dropouts: dropouts }.join(parts)
 }
 
 fn Tube.missing_in(self, recording: Curve) -> List<Span> {
