@@ -52,10 +52,11 @@ test "a jump out and back is an excursion of one instant" {
     == [Excursion { side: :above, start: 5, end: 5, depth: 3, deepest_at: 5 }]
 }
 
-test "of two excursions at one instant, the one above comes first" {
+test "of two excursions at one instant, the one that was read first comes first" {
   spikes = curve_of([(0, 0), (5, 0), (5, -4), (5, 4), (5, 0), (10, 0)])
-  excursions = tube_of(flat, time: 1, value: 1).check(spikes).excursions
-  expect excursions.map(each => each.side) == [:above, :below]
+  tube = tube_of(flat, time: 1, value: 1)
+  expect tube.check(spikes).excursions.map(each => each.side) == [:below, :above]
+  expect tube.check(spikes.mirrored()).excursions.map(each => each.side) == [:above, :below]
 }
 
 test "a jump that comes too early is outside until the tube opens" {

@@ -78,10 +78,32 @@ test "a jump out and back joins, and what's missing stays the same" {
   expect ends_of(check(spike, none).missing) == [(8, 10)]
 }
 
-test "excursions at one instant join in the order that they're listed, with those above first" {
-  first = each(4.0, -4.0)
-  spikes = check([(0, 2), (2, 0), (5, 0), (5, first), (5, -first), (5, 0), (8, 0), (10, -2)], 4)
-  expect outline(spikes) == [(:above, 0, 5), (:below, 5, 10)]
+test "excursions at one instant join in the order that they were read" {
+  up_first = check([(0, 2), (2, 0), (5, 0), (5, 4), (5, -4), (5, 0), (8, 0), (10, -2)], 4)
+  expect outline(up_first) == [(:above, 0, 5), (:below, 5, 10)]
+
+  down_first = check([(0, 2), (2, 0), (5, 0), (5, -4), (5, 4), (5, 0), (8, 0), (10, -2)], 4)
+  expect outline(down_first) == [(:above, 0, 1), (:below, 5, 5), (:above, 5, 5), (:below, 9, 10)]
+}
+
+test "an instant's first excursion joins an earlier one, on either side" {
+  (sign, first, second) = each((1.0, Side.below, Side.above), (-1.0, Side.above, Side.below))
+  points: List<(F64, F64)> = [(0, 0), (1, -2), (2, 0), (3, 0), (3, -5), (3, 5), (3, 0), (10, 0)]
+  recording = points.map(((time, value)) => (time, sign * value))
+  hump = Excursion { side: first, start: 0.5, end: 1.5, depth: 1, deepest_at: 1 }
+  spike = Excursion { side: first, start: 3, end: 3, depth: 4, deepest_at: 3 }
+  rebound = Excursion { ..spike, side: second }
+  expect check(recording, none).excursions == [hump, spike, rebound]
+  expect check(recording, 2).excursions == [Excursion { ..spike, start: 0.5 }, rebound]
+}
+
+test "excursions that change sides within one instant never join" {
+  times: List<F64?> = [none, 1e300]
+  for time in times {
+    report = check([(0, 0), (3, 0), (3, 5), (3, -3), (3, 4), (3, 0), (10, 0)], time)
+    expect outline(report) == [(:above, 3, 3), (:below, 3, 3), (:above, 3, 3)]
+    expect report.excursions.map(each => each.depth) == [4, 2, 3]
+  }
 }
 
 test "nothing joins across a dropout in the recording, however short it is" {
