@@ -12,8 +12,8 @@ import ./logs { Logbook, random_logbook }
 data Case { reference: List<Point>, actual: List<Point>, time: Int, value: Int }
 
 // An instant, or a stretch in which nothing bends or crosses, and the signal's height over the tube
-// at each end.
-data Probe { start: Fraction, end: Fraction, first: Fraction, last: Fraction }
+// at each end. `turn` counts the earlier probes that start at the same time.
+data Probe { start: Fraction, turn: Int, end: Fraction, first: Fraction, last: Fraction }
 
 // A run of probes that are too high.
 data Stray { probes: List<Probe> }
@@ -21,6 +21,11 @@ data Stray { probes: List<Probe> }
 fn Probe.depth(self) -> Fraction { @first.max(@last) }
 fn Stray.start(self) -> Fraction { @probes[0].start }
 fn Stray.end(self) -> Fraction { @probes[@probes.size - 1].end }
+
+fn Stray.is_before(self, other: Stray) -> Bool {
+  if @start() == other.start() { return @probes[0].turn < other.probes[0].turn }
+  @start().is_below(other.start())
+}
 
 fn Stray.depth(self) -> Fraction {
   var depth = Fraction(0)
@@ -120,9 +125,10 @@ fn Case.strays_above(self) -> List<Stray> {
   var probes = List<Probe>()
   times = @critical_times()
   for i, start in times {
-    for value in values_at(@actual, start) {
+    values = values_at(@actual, start)
+    for turn, value in values {
       height = value.sub(@highest_allowed(start))
-      probes.push(Probe { start, end: start, first: height, last: height })
+      probes.push(Probe { start, turn, end: start, first: height, last: height })
     }
 
     // The heights at a stretch's ends are extrapolated from inside, since either curve may jump.
@@ -130,7 +136,7 @@ fn Case.strays_above(self) -> List<Stray> {
     near = @height_at(start.times(2).add(end).times(1, 3))
     far = @height_at(end.times(2).add(start).times(1, 3))
     first = near.times(2).sub(far)
-    probes.push(Probe { start, end, first, last: far.times(2).sub(near) })
+    probes.push(Probe { start, turn: values.size, end, first, last: far.times(2).sub(near) })
   }
 
   var strays = List<Stray>(), was_high = false
@@ -167,17 +173,21 @@ fn expect_agreement(case: Case, second: F64, volt: F64, margin: Margin) {
 }
 
 fn expect_strays(cases: [Case], excursions: [Excursion], second: F64, volt: F64, margin: Margin) {
-  for side in Side.all {
-    expected = cases.flat_map(case => case.seen_from(side).strays_above())
-    found = excursions.filter(each => each.side == side)
-    expect found.size == expected.size
-    for i, excursion in found {
-      expect (excursion.start / second).is_near(expected[i].start().float(), margin.time)
-      expect (excursion.end / second).is_near(expected[i].end().float(), margin.time)
-      depth = expected[i].depth().float()
-      expect (excursion.depth / volt).is_near(depth, expected[i].depth_margin(margin))
-      expect expected[i].is_deepest_near(excursion.deepest_at / second, margin)
+  var expected = List<(Side, Stray)>()
+  for case in cases {
+    for side in Side.all {
+      for stray in case.seen_from(side).strays_above() { expected.push((side, stray)) }
     }
+  }
+
+  expected.sort_with((a, b) => a.1.is_before(b.1))
+  expect excursions.map(each => each.side) == expected.map(((side, _)) => side)
+  for i, excursion in excursions {
+    (_, stray) = expected[i]
+    expect (excursion.start / second).is_near(stray.start().float(), margin.time)
+    expect (excursion.end / second).is_near(stray.end().float(), margin.time)
+    expect (excursion.depth / volt).is_near(stray.depth().float(), stray.depth_margin(margin))
+    expect stray.is_deepest_near(excursion.deepest_at / second, margin)
   }
 }
 
@@ -188,6 +198,24 @@ test "excursions agree with the model, in any units" (seed: Int) {
     second = units()[rng.below(4)]
     volt = units()[rng.below(4)]
     expect_agreement(case, second, volt, Margin { time: 1e-12, depth: 1e-12 })
+  }
+}
+
+fn restamped(points: [Point], origin: Int, tick: Int) -> List<Point> {
+  points.map(point => Point { ..point, time: origin + point.time / tick })
+}
+
+// Past 2^52, there's no F64 between two ticks, so excursions at different times round to one.
+test "excursions come in the order that the signal made them, however coarse the clock is" (
+  seed: Int,
+) {
+  var rng = random.new(seed)
+  for _ in 0..20 {
+    (origin, tick) = ([0, 3 << 51][rng.below(2)], rng.between(1, 8))
+    var case = random_case(edit rng)
+    case.reference = restamped(case.reference, origin, tick)
+    case.actual = restamped(case.actual, origin, tick)
+    expect_agreement(case, 1, 1, Margin { time: 1e-12 + F64(origin) * F64.epsilon(), depth: 1e-12 })
   }
 }
 

@@ -1,6 +1,6 @@
 // Tries the package's promises on numbers that round, from the tiniest to the largest allowed.
 
-import curvetube { Curve, Report, Sample, Step, Tolerance, Tube }
+import curvetube { Curve, Excursion, Report, Sample, Step, Tolerance, Tube }
 import random
 import ./helpers { curve_of, lost, tube_of }
 
@@ -199,6 +199,24 @@ test "joining hides nothing, changes only the excursions, and never adds to them
 
     expect joined.excursions.size <= most
     most = joined.excursions.size
+  }
+}
+
+test "a noisy run with coarse timestamps has the same excursions upside down" (seed: Int) {
+  var rng = random.new(seed)
+  reference = random_curve(edit rng, second: 0.2)
+
+  // It's read at 1 kHz, and stamped every 10 ms.
+  readings = List.filled_by(200, i => Sample { time: F64(i / 10) / 100, value: rng.normal() })
+  recording = each(Curve.new(readings), with_dropouts(edit rng, Curve.new(readings)))
+  tolerance = Tolerance { time: each(0.0, 0.005), value: rng.float() }
+  times: List<F64?> = [none, 0, 0.02]
+  for time in times {
+    upright = Tube.new(reference, tolerance, joining_time: time).check(recording)
+    tube = Tube.new(reference.mirrored(), tolerance, joining_time: time)
+    expect tube.check(recording.mirrored()).excursions == upright.excursions.map(each => {
+      Excursion { ..each, side: if each.side == :above { :below } else { :above } }
+    })
   }
 }
 
