@@ -1,13 +1,13 @@
 # Notes
 
 ## Open questions
-- Should joining follow the order of the readings within one instant? A recording can jump out on both sides at one time, and the report has always listed those excursions above first, whichever was read first. Joining goes by that list, so that you can work it out from the report that you get without it. So an instant's excursions above can join an earlier one, and those below a later one, but not the other way around.
+None.
 
 ## Rules that must always hold
 1. My curve always passes against itself, dropouts and all, even with no allowance at all.
 2. Widening an allowance never turns my pass into a failure, whatever dropouts either curve has.
 3. Every stretch that my signal spends outside the tube is reported with its depth, even between samples. No other is, except the time back inside that my joining time takes in, and a joined excursion has its deepest part's depth.
-4. Excursions come in time order, and never overlap.
+4. Excursions come in time order, and never overlap. They're listed in the order in which my signal made them, even where readings share a time. Neither side is favored.
 5. Every moment that the reference covers is either judged on what I really recorded, or reported as missing. Missing time never passes, and no step is measured across it.
 6. A step's overshoot and settling time never make my signal look better than it was. Whether it's past the target or outside the settling band is decided exactly, even between readings, and only a reported number's last digits are rounded.
 7. No excursion or step measure ever spans a dropout, in either curve, whatever my joining time is.
@@ -21,7 +21,7 @@
 - Without a joining time, a recording that touches the tube's edge from outside has two excursions, one ending as the next starts.
 - An excursion on the other side keeps two from joining, even if it lasts only an instant.
 - A joining time that isn't from 0 to 1e300 is refused after the reference and the allowances are looked at, and before the steps are.
-- A recording that jumps out and back at one time has an excursion whose start and end are the same. If one instant has several, those above the tube are listed first.
+- A recording that jumps out and back at one time has an excursion whose start and end are the same.
 - If an excursion is equally deep at several times, `deepest_at` is the first, unless rounding favors another.
 - Where the reference jumps, the tube takes in every value on the way.
 - An empty recording is missing wherever the reference covers. An empty curve can't be a reference, since anything would pass against it.

@@ -108,7 +108,7 @@ by up to 3, at 4
 
 When the signal comes back inside for no longer than the joining time, and then leaves again on the same side, that's one excursion, which takes in the time between. The time back inside is the later one's `start` minus the earlier one's `end`, in floats, so a joining time of 0 joins a signal that only touches the edge. Any number may join in a row. The whole has the `depth` and `deepest_at` of its deepest part, or of the first if they tie. Nothing else in the report changes, and nor does the band.
 
-Only neighbors in the report's list join, so an excursion on the other side keeps two apart. If one instant has excursions on both sides, those above count as first, whichever was read first. **Nothing joins across a dropout,** in either curve, since the signal isn't known to have been inside.
+Only neighbors in the report's list join, so an excursion on the other side keeps two apart. **Nothing joins across a dropout,** in either curve, since the signal isn't known to have been inside.
 
 ## The calls
 
@@ -125,7 +125,7 @@ Times and values are F64s, in any units that you like.
 
 **The tube** holds each point that's within both allowances of some point on the reference, including its edges. It runs from the reference's first sample to its last, apart from its dropouts. What's recorded outside that time isn't judged, and any of that time that the recording doesn't cover is `missing`, however short it is.
 
-**An excursion** has a `side` (`above` or `below`), a `start` and an `end`. Its `depth` is its greatest distance in value from the tube's edge, and `deepest_at` says when that was.
+**An excursion** has a `side` (`above` or `below`), a `start` and an `end`. Its `depth` is its greatest distance in value from the tube's edge, and `deepest_at` says when that was. Excursions are listed in the order in which the signal made them. Where readings share a time, that's the order of the readings.
 
 **A step** says that between `start` and `end`, the signal is meant to go from the level `from` to the level `to`, up or down. Each is measured on the `reference` and on the `recording`, which is none unless the whole step was recorded.
 
@@ -155,7 +155,7 @@ Passing and failing:
 
 Excursions, and missing and unjudged time:
 
-- **Excursions are listed in order of their reported times, and never overlap.** Two that would overlap are trimmed to meet. That drops no excursion and changes no side or depth, and any time that one loses goes to another. That only a rounding's worth of time moves is only tested.
+- **Excursions are listed in order of their reported times, and never overlap.** Two that would overlap are trimmed to meet. That drops no excursion and changes no side or depth, and any time that one loses goes to another. That only a rounding's worth of time moves is only tested, and so is the order of those that share a time.
 - **An excursion never spans a dropout,** in either curve, whatever the joining time is.
 - **Time that the reference covers and the recording doesn't is reported as missing,** and that recording doesn't pass. No other time is, apart from a span's two ends. Missing spans are in time order, and don't overlap.
 - **Every moment from the reference's first reading to its last, lost or good, is judged, or is reported as missing or unjudged.** No other moment is.
@@ -198,6 +198,7 @@ The claims are on `Tube.new`, `Tube.check` and `Tube.band_at` in curvetube.stet,
 ## What's only tested
 
 - That an excursion's start, end, `depth` and `deepest_at` are right, that one between samples is found, and that without a joining time each is a single unbroken stretch. They're compared with a slow model in exact fractions, on random curves with many jumps, ties, near misses, huge spikes and dropouts, in units from about 1e-270 to 1e271. The edges that `band_at` returns are compared with it too, and with what `check` says of the floats around them.
+- That excursions are listed in the order in which the signal made them, and that neither side is favored. The order is compared with the same model, also where readings share a time or crossings round to one. Noisy runs with coarse timestamps are compared with themselves upside down, with and without a joining time.
 - That the first of a joined excursion's deepest parts gives its `deepest_at`, and that a joining time leaves the band, the missing and unjudged time and the step measures just as they were. Joined excursions are compared with a slow model, on random curves with jumps, ties and dropouts.
 - That two missing or unjudged spans which meet at a reading stay separate, that the time lost at either end of a reference is a single span, which sample an error names, and that the work grows only with the number of readings.
 - That trimming an overlap moves a time by less than a millionth of the interval between two samples.

@@ -5,7 +5,13 @@ import ./curve { Sample, Span }
 import ./line { Line, interpolate, is_trusted }
 
 // A stretch of time above the ceiling, and the first place where it's farthest above.
-pub data Overrun { start: F64, end: F64, depth: F64, deepest_at: F64 } where start <= end
+pub data Overrun {
+  start: F64,
+  end: F64,
+  depth: F64,
+  deepest_at: F64,
+  crosses_out: Bool,  // It wasn't yet above at the span's start, even if `start` rounds to that.
+} where start <= end
 
 // How far the signal is above one line, at the two ends of a span. It's linear in between, where a
 // time is given as a share of the span.
@@ -65,6 +71,7 @@ pub fn find_overrun(signal: Line, lines: Lines, span: Span) -> Overrun? {
     end,
     depth: deepest.depth,
     deepest_at: interpolate(span.start, span.end, deepest.share).clamp(start, end),
+    crosses_out: gaps.any(gap => gap.is_opening()),
   }
 }
 

@@ -12,15 +12,15 @@ fn notch() -> Lines { [Line.level(-5), across(2, -2), across(0, 4)] }
 test "an overrun starts and ends where the signal crosses the ceiling" {
   lines = [Line.level(1); 3]
   rising = find_overrun(across(0, 4), lines, span)
-  expect rising == Overrun { start: 1, end: 4, depth: 3, deepest_at: 4 }
+  expect rising == Overrun { start: 1, end: 4, depth: 3, deepest_at: 4, crosses_out: true }
   falling = find_overrun(across(2, -2), lines, span)
-  expect falling == Overrun { start: 0, end: 1, depth: 1, deepest_at: 0 }
+  expect falling == Overrun { start: 0, end: 1, depth: 1, deepest_at: 0, crosses_out: false }
   expect find_overrun(across(1, 1), lines, span) is none
 }
 
 test "a signal can cut across a notch with both of its ends inside" {
   overrun = find_overrun(Line.level(1.5), notch(), span)
-  expect overrun == Overrun { start: 0.5, end: 1.5, depth: 0.5, deepest_at: 1 }
+  expect overrun == Overrun { start: 0.5, end: 1.5, depth: 0.5, deepest_at: 1, crosses_out: true }
   expect find_overrun(Line.level(0.5), notch(), span) is none
 }
 

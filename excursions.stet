@@ -19,6 +19,10 @@ pub data Excursion {
   deepest_at: F64,
 } where start <= deepest_at <= end and depth > 0
 
+// Times can't say which of two excursions came first, since readings share them and crossings round
+// to them. The one with the lower rank did, whichever sides they're on.
+data Ranked { excursion: Excursion, rank: Int }
+
 // Returns the excursions within `span`, which the recording and the tube both have to cover.
 pub fn find_excursions(
   upper: Ceiling,
@@ -66,19 +70,21 @@ pub spec fn is_reported(excursions: [Excursion], time: F64, side: Side) -> Bool 
 }
 
 // Where a recording goes straight through a thin tube, rounding can put its exit on one side before
-// its entry from the other. So this sorts by the middles, which rounding can't move far.
-fn put_in_order(take found: List<Excursion>) -> List<Excursion> {
+// its entry from the other, so this also trims them to meet.
+fn put_in_order(take found: List<Ranked>) -> List<Excursion> {
+  spec given = (old found).map(each => each.excursion)
+
   claim are_in_order(result)
-  claim result.size == (old found).size
+  claim result.size == given.size
   claim every span: Span {
-    if are_within(old found, span) { are_within(result, span) }
+    if are_within(given, span) { are_within(result, span) }
   }
 
-  claim every each in old found {
+  claim every each in given {
     any kept in result { kept.side == each.side and kept.depth == each.depth }
   }
 
-  claim every each in old found {
+  claim every each in given {
     every time: F64 {
       if each.has(time) {
         any kept in result { kept.has(time) }
@@ -86,8 +92,8 @@ fn put_in_order(take found: List<Excursion>) -> List<Excursion> {
     }
   }
 
-  found.sort_by(each => (each.start + each.end, each.start, each.end))
-  without_overlaps(found)
+  found.sort_by_int(each => each.rank)
+  without_overlaps(found.map(each => each.excursion))
 }
 
 // Time that two excursions share goes to the first, and so does any that the second has before it.
@@ -182,13 +188,13 @@ pub spec fn is_shared(span: Span, ceiling: Ceiling, samples: [Sample]) -> Bool {
 }
 
 // Visits each instant at which the curve or the ceiling bends, and each stretch between two of
-// them.
-fn sweep(ceiling: Ceiling, samples: [Sample], span: Span, side: Side) -> List<Excursion> {
+// them. A tube's two edges bend at the same times, so the sweeps of both make the same visits.
+fn sweep(ceiling: Ceiling, samples: [Sample], span: Span, side: Side) -> List<Ranked> {
   proved require is_valid(samples), is_shared(span, ceiling, samples)
 
   claim result.is_empty() == stays_under(ceiling, samples)
-  claim every each in result { each.side == side }
-  claim are_within(result, span)
+  claim every each in result { each.excursion.side == side }
+  claim are_within(result.map(each => each.excursion), span)
   claim has_reported(result, ceiling, samples, span, samples.size)
 
   var trail = Trail { side }, time = span.start, index = ceiling.find_piece(time)
@@ -198,7 +204,7 @@ fn sweep(ceiling: Ceiling, samples: [Sample], span: Span, side: Side) -> List<Ex
     invariant if trail.is_empty() { is_clear_before(ceiling, samples, time) }
     invariant if stays_under(ceiling, samples) { trail.is_empty() }
     invariant trail.side == side and trail.ends_by(time)
-    invariant has_reported(trail.excursions, ceiling, samples, span, next)
+    invariant has_reported(trail.found, ceiling, samples, span, next)
     invariant trail.starts_from(span.start)
 
     piece = ceiling.pieces[index]
@@ -215,7 +221,7 @@ fn sweep(ceiling: Ceiling, samples: [Sample], span: Span, side: Side) -> List<Ex
       invariant trail.is_empty()
         == (is_empty and every i in first..next { sample_is_clear(ceiling, index, samples, i) })
       invariant trail.side == side and trail.ends_by(time)
-      invariant has_reported(trail.excursions, ceiling, samples, span, next)
+      invariant has_reported(trail.found, ceiling, samples, span, next)
       invariant trail.starts_from(span.start)
 
       proof a_ceiling_is_made_of_edges(ceiling, index, sample.time)
@@ -225,7 +231,7 @@ fn sweep(ceiling: Ceiling, samples: [Sample], span: Span, side: Side) -> List<Ex
 
     prove if stays_under(ceiling, samples) { trail.is_empty() }
     prove if trail.is_empty() { is_clear_at(ceiling, samples, time) }
-    if time == span.end { return trail.excursions }
+    if time == span.end { return trail.found }
 
     signal = line_to(samples, next)
     piece_end = ceiling.pieces[index + 1].start
@@ -247,27 +253,27 @@ fn line_to(samples: [Sample], index: Int) -> Line {
 
 // Joins overruns into excursions. At an instant, the ceiling is at least as high as just before and
 // just after, so an overrun there always connects with those of the stretches on either side.
-type Trail { side: Side, excursions: List<Excursion> = [], is_outside: Bool = false }
-  claim every each in @excursions { each.side == @side }
+type Trail { side: Side, found: List<Ranked> = [], is_outside: Bool = false, visits: Int = 0 }
+  claim every each in @found { each.excursion.side == @side }
 
-spec fn Trail.is_empty(self) -> Bool { @excursions.is_empty() }
+spec fn Trail.is_empty(self) -> Bool { @found.is_empty() }
 
 spec fn Trail.starts_from(self, time: F64) -> Bool {
-  every each in @excursions { time <= each.start }
+  every each in @found { time <= each.excursion.start }
 }
 
 spec fn Trail.ends_by(self, time: F64) -> Bool {
-  every each in @excursions { each.end <= time }
+  every each in @found { each.excursion.end <= time }
 }
 
 spec fn Trail.has(self, time: F64) -> Bool {
-  any each in @excursions { each.has(time) }
+  any each in @found { each.excursion.has(time) }
 }
 
 fn Trail.add(edit self, overrun: Overrun?) {
   claim @is_empty() == ((old self).is_empty() and overrun is none)
   claim @side == old @side
-  claim if overrun is none { identical(@excursions, old @excursions) }
+  claim if overrun is none { identical(@found, old @found) }
   claim if overrun is some(added) and (old self).ends_by(added.start) {
     @ends_by(added.end) and every time: F64 {
       if added.start <= time <= added.end or (old self).has(time) { @has(time) }
@@ -280,14 +286,21 @@ fn Trail.add(edit self, overrun: Overrun?) {
     }
   }
 
+  @visits += 1
   was_outside = replace(edit @is_outside, overrun is not none)
-  Overrun { start, end, depth, deepest_at } = overrun else return
+  Overrun { start, end, depth, deepest_at, crosses_out } = overrun else return
   if not was_outside {
-    @excursions.push(Excursion { side: @side, start, end, depth, deepest_at })
+    // A stretch that's outside on both sides starts out on one, and then crosses out on the other.
+    rank = 2 * @visits + if crosses_out { 1 } else { 0 }
+    @found.push(Ranked {
+      excursion: Excursion { side: @side, start, end, depth, deepest_at },
+      rank,
+    })
+
     return
   }
 
-  edit current = @excursions[@excursions.size - 1]
+  edit current = @found[@found.size - 1].excursion
   current.end = end
   if depth > current.depth { current = Excursion { ..current, depth, deepest_at } }
 }

@@ -6,18 +6,22 @@ fn excursion(side: Side, start: F64, end: F64) -> Excursion {
   Excursion { side, start, end, depth: 1, deepest_at: start }
 }
 
+fn ranked(rank: Int, side: Side, start: F64, end: F64) -> Ranked {
+  Ranked { excursion: excursion(side, start, end), rank }
+}
+
 test "time that two excursions share goes to the first" {
-  expect put_in_order([excursion(:above, 4, 9), excursion(:below, 0, 5)])
+  expect put_in_order([ranked(2, :above, 4, 9), ranked(1, :below, 0, 5)])
     == [excursion(:below, 0, 5), excursion(:above, 5, 9)]
 }
 
 test "an excursion that starts before a shorter one hands that time over, and doesn't lose it" {
-  expect put_in_order([excursion(:above, 4, 20), excursion(:below, 5, 6)])
+  expect put_in_order([ranked(2, :above, 4, 20), ranked(1, :below, 5, 6)])
     == [Excursion { ..excursion(:below, 4, 6), deepest_at: 5 }, excursion(:above, 6, 20)]
 }
 
 test "an excursion that ends after a shorter one still comes first, and keeps its time" {
-  expect put_in_order([excursion(:below, 18, 19), excursion(:above, 0, 20)])
+  expect put_in_order([ranked(2, :below, 18, 19), ranked(1, :above, 0, 20)])
     == [excursion(:above, 0, 20), excursion(:below, 20, 20)]
 }
 
@@ -41,9 +45,9 @@ test "a recording that cuts through a thin tube is trimmed by under a millionth 
     above = sweep(Ceiling(reference.samples, tolerance), recording.samples, span, :above)
     mirrored_lower = Ceiling(reference.mirrored().samples, tolerance)
     below = sweep(mirrored_lower, recording.mirrored().samples, span, :below)
-    found = above + below
+    found = (above + below).map(each => each.excursion)
     if found is [first, second] and first.end > second.start { overlaps += 1 }
-    for kept in put_in_order(found) {
+    for kept in put_in_order(above + below) {
       expect found.any(each => {
         each.side == kept.side
           and each.start.is_near(kept.start, 1e-6)

@@ -35,7 +35,7 @@ spec fn is_clear_at(ceiling: Ceiling, samples: [Sample], time: F64) -> Bool {
 
 // Each sample before `next` that's above the ceiling is in an excursion.
 spec fn has_reported(
-  found: [Excursion],
+  found: [Ranked],
   ceiling: Ceiling,
   samples: [Sample],
   span: Span,
@@ -43,7 +43,7 @@ spec fn has_reported(
 ) -> Bool {
   every i, sample in samples {
     if i < next and span.has(sample.time) and ceiling.is_under(sample) {
-      any each in found { each.has(sample.time) }
+      any each in found { each.excursion.has(sample.time) }
     }
   }
 }

@@ -59,6 +59,15 @@ test "of two excursions at one instant, the one that was read first comes first"
   expect tube.check(spikes.mirrored()).excursions.map(each => each.side) == [:above, :below]
 }
 
+// The reference's jumps take in both readings, so the recording is only outside between them.
+test "a line that goes through the tube between two readings is first outside where it starts" {
+  end = each(2.0, F64(1).nextafter(2))
+  tube = tube_of([(1, -9), (1, 9), (1, 0), (end, 0), (end, 9), (end, -9)], time: 0, value: 0)
+  rising = curve_of([(1, -4), (end, 4)])
+  expect tube.check(rising).excursions.map(each => each.side) == [:below, :above]
+  expect tube.check(rising.mirrored()).excursions.map(each => each.side) == [:above, :below]
+}
+
 test "a jump that comes too early is outside until the tube opens" {
   tube = tube_of([(0, 0), (5, 0), (5, 4), (10, 4)], time: 1, value: 0)
   expect tube.check(curve_of([(0, 0), (4, 0), (4, 4), (10, 4)])).passes()
