@@ -58,6 +58,13 @@ fn check_dropouts() {
   ends = Curve.from_columns([0, 999_999], [0, 0])
   insist(timed_with_dropouts("lossy, against two samples", ends, lossy).missing == gaps)
 
+  died = Curve.new(
+    steady.samples.map(each => Sample { ..each, value: if each.time < 2 { 0 } else { F64.nan() } }),
+    nan_is_lost: true,
+  )
+  rest = Span { start: 1, end: 999_999 }
+  insist(timed_with_dropouts("a logger that died", died, steady).unjudged == [rest])
+
   lone = Curve.new(steady.samples, longest_pause: 0)
   insist(timed_with_dropouts("lone readings, against themselves", lone, lone).passes())
   insist(timed_with_dropouts("lone readings", steady, lone).missing.size == size - 1)
@@ -85,6 +92,10 @@ fn check_joining() {
   high = curve_of(0, _ => 2)
   insist(timed_with_joining("kept apart by dropouts", lone, high, 1e300).excursions.size == size)
   insist(timed_with_joining("and by the recording's", high, lone, 1e300).excursions.size == size)
+
+  stuck = Curve.new(List.filled_by(size, i => Sample { time: 3, value: F64(4 * (i % 2) - 2) }))
+  swings = timed_with_joining("changing sides in one instant", ends, stuck, 1e300).excursions
+  insist(swings.size == size and swings[0].side == :below)
 }
 
 fn main() {
