@@ -108,7 +108,15 @@ by up to 3, at 4
 
 When the signal comes back inside for no longer than the joining time, and then leaves again on the same side, that's one excursion, which takes in the time between. The time back inside is the later one's `start` minus the earlier one's `end`, in floats, so a joining time of 0 joins a signal that only touches the edge. Any number may join in a row. The whole has the `depth` and `deepest_at` of its deepest part, or of the first if they tie. Nothing else in the report changes, and nor does the band.
 
-Only neighbors in the report's list join, so an excursion on the other side keeps two apart. **Nothing joins across a dropout,** in either curve, since the signal isn't known to have been inside.
+Only neighbors in the report's list join, so an excursion on the other side keeps two apart. **Nothing joins across a dropout,** in either curve and however short, since the signal isn't known to have been inside.
+
+## Three limits
+
+**A recording that leaves out a short pulse passes.** The tube asks only that the recording be near the reference, and not that the reference be near the recording. So a pulse that lasts up to twice the time allowance can be absent, however tall it is. Keep the time allowance under half of the shortest pulse that matters, or check a second time with the curves swapped, and look at those excursions too.
+
+**A shift may not be excused at either end of the reference, or beside its dropouts.** Nothing says where the reference would have gone next, or where it came from. So if it stops on a steep ramp, a run that's early by only half the time allowance can fail there. Start and end a reference where the signal is steady.
+
+**A signal that's still ringing has a settling time,** if it's crossing the settling band just as the step ends. Nothing in the step says whether it would have stayed. So never just ask whether there's a settling time. Compare it with a limit that's well short of the step's length.
 
 ## The calls
 

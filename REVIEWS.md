@@ -30,3 +30,7 @@ I also tried the gaps that the owner has already settled, and they're as documen
 5. **Should a signal that's still ringing count as settled?** Against the reference (0, 0) (1, 8) (10, 8), mark a step from level 0 to 8, from time 0 to 10. The recording (0, 0) (1, 12) (3, 4) (5, 12) (7, 4) (9, 12) (10, 8) swings as widely at the end as at the start, but has a settling time of 9.96, since it's crossing the band just as the step ends. If the step ends at 9.9, it has none. A caller who only asks whether there's a settling time would accept it.
 6. **Should the time allowance excuse a shift at the reference's ends?** Against the ramp (0, 0) (10, 100), the recording (-1, -7.5) (11, 112.5) is the same ramp 0.25 early, which is half the allowance. It fails, above from 9.85 to 10 with depth 1.5, since the reference has no later point to match it with. So a reference that's cut while the signal is moving fast can fail a good run. The README doesn't warn of this.
 7. **Should one stray reading set the rise time?** Against the reference (0, 0) (4, 0) (5, 8) (10, 8), mark a step from level 0 to 8, from time 4 to 10. The recording (0, 0) (4, 0) (4.01, 8) (4.02, 0) (9, 8) (10, 8) has a rise time of 0.008, a hundred times as fast as the reference's. Without its stray reading at 4.01, it takes about 4. Its excursions and settling time do show that it's slow.
+
+## 2027-01-07: the owner's answers
+
+All seven questions above are settled. Excursions follow the order of the readings (1), and the time that a reference lost at either end is unjudged (2). Questions 3, 5 and 6 are the README's "Three limits". Nothing joins across a dropout, however short (4), and the rise time goes by first crossings (7).
