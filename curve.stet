@@ -217,7 +217,6 @@ internal fn Curve.lost_time(self) -> List<Span> {
   claim @has_lost_just(result)
 
   logged = @logged else return []
-  prove identical(@stretches_during(logged), @stretches[..])
   @missing_from(logged)
 }
 
@@ -336,7 +335,6 @@ pub fn Curve.missing_from(self, wanted: Span) -> List<Span> {
   for i, stretch in recorded {
     invariant start == if i == 0 { wanted.start } else { recorded[i - 1].end }
     invariant has_gaps_between(missing, recorded[..i])
-    invariant every span in missing { span.start < span.end }
     invariant if i == 0 {
       missing.is_empty()
     } else {

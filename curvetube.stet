@@ -235,6 +235,8 @@ internal fn Tube.excursions_of(self, recording: Curve) -> List<Excursion> {
   for i, section in @sections {
     invariant are_in_order(found) and keep_to(found, @reference) and keep_to(found, recording)
     invariant every each in found { i > 0 and each.end <= @sections[i - 1].span.end }
+
+    // The sections so far have all been judged.
     invariant found.is_empty() == every j in 0..i { @sections[j].holds(recording) }
     invariant every j in 0..i { @sections[j].has_reported(recording.samples, found) }
 
@@ -283,6 +285,8 @@ fn Tube.missing_in(self, recording: Curve) -> List<Span> {
   for i, section in @sections {
     invariant are_in_sequence(missing)
     invariant every span in missing { i > 0 and span.end <= stretches[i - 1].end }
+
+    // All that's missing from the stretches so far is listed.
     invariant every j in 0..i {
       every time: F64 {
         if stretches[j].has(time) and not recording.covers(time) {
