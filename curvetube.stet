@@ -86,6 +86,7 @@ pub fn Tube.new(
   claim if succeeds {
     identical(result.sections, sections_around(reference, tolerance))
       and identical(result.dropouts, reference.dropouts())
+      and identical(result.unjudged, reference.lost_time())
   }
 
   spec can_join = if joining_time is some(time) { 0 <= time <= 1e300 }
