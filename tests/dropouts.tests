@@ -23,6 +23,13 @@ test "a curve runs from its first good reading to its last" {
   expect log_of([(0, lost), (10, lost)]) == curve_of([])
 }
 
+test "curves that lost different time at their ends aren't equal" {
+  padded = log_of([(0, lost), (2, 0), (3, 0), (8, lost)])
+  bare = curve_of([(2, 0), (3, 0)])
+  expect padded.samples == bare.samples and padded.span() == bare.span() and padded != bare
+  expect padded.logged == Span { start: 0, end: 8 } and bare.logged == Span { start: 2, end: 3 }
+}
+
 test "NaN is only a lost reading if that's asked for, and no other bad number ever is" {
   expect curve_of([(0, 0), (2, 0), (3, lost), (5, 0), (10, 0)]) fails :out_of_range(2)
   expect Curve.from_columns([0.0, 1.0], [0.0, lost], longest_pause: 5) fails :out_of_range(1)

@@ -1,4 +1,4 @@
-import curvetube { Band }
+import curvetube { Band, Step, Tolerance, Tube }
 import ./helpers { curve_of, tube_of }
 
 test "the time allowance opens the tube along an edge" {
@@ -39,4 +39,16 @@ test "a tube needs a reference, and allowances that make sense" {
   expect tube_of([], time: 1, value: 1) fails :empty_reference
   expect tube_of([(0, 0)], time: bad, value: 1) fails :invalid_tolerance
   expect tube_of([(0, 0)], time: 1, value: bad) fails :invalid_tolerance
+}
+
+test "a tube with several faults is refused for the first" {
+  (empty, steady) = (curve_of([]), curve_of([(0, 0), (10, 0)]))
+  (bad, good) = (Tolerance { time: -1, value: 1 }, Tolerance { time: 0.5, value: 1 })
+  malformed = Step { start: 0, end: 0, from: 0, to: 8 }
+  too_long = Step { ..malformed, end: 11 }
+  expect Tube.new(empty, bad, [malformed], joining_time: -1) fails :empty_reference
+  expect Tube.new(steady, bad, [malformed], joining_time: -1) fails :invalid_tolerance
+  expect Tube.new(steady, good, [malformed], joining_time: -1) fails :invalid_joining_time
+  expect Tube.new(steady, good, [malformed]) fails :invalid_step(0)
+  expect Tube.new(steady, good, [too_long, malformed]) fails :step_outside_reference(0)
 }
