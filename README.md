@@ -205,7 +205,7 @@ The claims are on `Tube.new`, `Tube.check` and `Tube.band_at` in curvetube.stet,
 
 ## What's only tested
 
-- That an excursion's start, end, `depth` and `deepest_at` are right, that one between samples is found, and that without a joining time each is a single unbroken stretch. They're compared with a slow model in exact fractions, on random curves with many jumps, ties, near misses, huge spikes and dropouts, in units from about 1e-270 to 1e271. The edges that `band_at` returns are compared with it too, and with what `check` says of the floats around them.
+- That an excursion's start, end, `depth` and `deepest_at` are right, that one between samples is found, and that without a joining time each is a single spell outside. They're compared with a slow model in exact fractions, on random curves with many jumps, ties, near misses, huge spikes and dropouts, in units from about 1e-270 to 1e271. The edges that `band_at` returns are compared with it too, and with what `check` says of the floats around them.
 - That excursions are listed in the order in which the signal made them, and that neither side is favored. The order is compared with the same model, also where readings share a time or crossings round to one. Noisy runs with coarse timestamps are compared with themselves upside down, with and without a joining time.
 - That the first of a joined excursion's deepest parts gives its `deepest_at`, and that a joining time leaves the band, the missing and unjudged time and the step measures just as they were. Joined excursions are compared with a slow model, on random curves with jumps, ties and dropouts.
 - That two missing or unjudged spans which meet at a reading stay separate, that the time lost at either end of a reference is a single span, which sample an error names, and that the work grows only with the number of readings.

@@ -38,7 +38,7 @@ pub fn top_of(sample: Sample, tolerance: Tolerance) -> Top {
 // The ceiling is the highest of these, which may repeat.
 pub type Lines = [Line; 3]
 
-// A stretch inside which no box begins or ends. It lasts until the next piece starts.
+// A period inside which no box begins or ends. It lasts until the next piece starts.
 pub type Piece {
   pub readonly start: F64,
   begun: Size,         // How many boxes have begun by the start.

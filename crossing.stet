@@ -1,10 +1,10 @@
-// Where one straight stretch of a signal is above a ceiling's three lines at once.
+// Where one line of a signal is above a ceiling's three lines at once.
 
 import ./ceiling { Lines }
 import ./curve { Sample, Span }
 import ./line { Line, interpolate, is_trusted }
 
-// A stretch of time above the ceiling, and the first place where it's farthest above.
+// When a line is above the ceiling, and the first place where it's farthest above.
 pub data Overrun {
   start: F64,
   end: F64,

@@ -6,11 +6,11 @@ import ./ceiling { Ceiling, a_ceiling_is_made_of_edges }
 import ./crossing { Overrun, find_overrun }
 import ./curve { Sample, Span, is_valid, upside_down }
 import ./line { Line }
-import ./verdict { bend_is_clear, sample_is_clear, stays_under, stretch_is_clear }
+import ./verdict { bend_is_clear, sample_is_clear, stays_under, leg_is_clear }
 
 pub type Side = above | below
 
-// One unbroken stretch outside the tube. It's a single instant if the recording jumps out and back.
+// One spell outside the tube. It's a single instant if the recording jumps out and back.
 pub data Excursion {
   side: Side,
   start: F64,
@@ -187,8 +187,8 @@ pub spec fn is_shared(span: Span, ceiling: Ceiling, samples: [Sample]) -> Bool {
       == min(ceiling.pieces[ceiling.pieces.size - 1].start, samples[samples.size - 1].time)
 }
 
-// Visits each instant at which the curve or the ceiling bends, and each stretch between two of
-// them. A tube's two edges bend at the same times, so the sweeps of both make the same visits.
+// Visits each instant at which the curve or the ceiling bends, and each leg between two of them.
+// A tube's two edges bend at the same times, so the sweeps of both make the same visits.
 fn sweep(ceiling: Ceiling, samples: [Sample], span: Span, side: Side) -> List<Ranked> {
   proved require is_valid(samples), is_shared(span, ceiling, samples)
 
@@ -240,7 +240,7 @@ fn sweep(ceiling: Ceiling, samples: [Sample], span: Span, side: Side) -> List<Ra
     time = min(signal.end.time, piece_end)
     spec is_still_empty = trail.is_empty()
     trail.add(find_overrun(signal, ceiling.lines_along(piece), Span { start, end: time }))
-    prove trail.is_empty() == (is_still_empty and stretch_is_clear(ceiling, index, samples, next))
+    prove trail.is_empty() == (is_still_empty and leg_is_clear(ceiling, index, samples, next))
     if time == piece_end { index += 1 }
   }
 }
@@ -252,7 +252,7 @@ fn line_to(samples: [Sample], index: Int) -> Line {
 }
 
 // Joins overruns into excursions. At an instant, the ceiling is at least as high as just before and
-// just after, so an overrun there always connects with those of the stretches on either side.
+// just after, so an overrun there always connects with those of the legs on either side.
 type Trail { side: Side, found: List<Ranked> = [], is_outside: Bool = false, visits: Int = 0 }
   claim every each in @found { each.excursion.side == @side }
 
@@ -290,7 +290,7 @@ fn Trail.add(edit self, overrun: Overrun?) {
   was_outside = replace(edit @is_outside, overrun is not none)
   Overrun { start, end, depth, deepest_at, crosses_out } = overrun else return
   if not was_outside {
-    // A stretch that's outside on both sides starts out on one, and then crosses out on the other.
+    // A leg that's outside on both sides starts out on one, and then crosses out on the other.
     rank = 2 * @visits + if crosses_out { 1 } else { 0 }
     @found.push(Ranked {
       excursion: Excursion { side: @side, start, end, depth, deepest_at },

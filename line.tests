@@ -14,7 +14,7 @@ test "a gap is the difference of two values" {
   expect rising.gap_over(Line.level(5), 3) == 1
 }
 
-test "two stretches of the same line have no gap, however they round" {
+test "two parts of the same line have no gap, however they round" {
   time = F64(each(1..30)) / 10
   expect line((0, 0), (3, 1)).gap_over(line((-21, -7), (30, 10)), time) == 0
 }

@@ -13,7 +13,7 @@ pub spec fn stays_under(ceiling: Ceiling, samples: [Sample]) -> Bool {
     every i in 0..samples.size {
       sample_is_clear(ceiling, index, samples, i)
         and bend_is_clear(ceiling, index, samples, i)
-        and stretch_is_clear(ceiling, index, samples, i)
+        and leg_is_clear(ceiling, index, samples, i)
     }
   }
 }
@@ -35,8 +35,9 @@ pub spec fn bend_is_clear(ceiling: Ceiling, index: Int, samples: [Sample], i: In
   is_clear(signal, ceiling.lines_at(ceiling.pieces[index], time), Span { start: time, end: time })
 }
 
-// This is about any time that the piece shares with the line to sample `i`.
-pub spec fn stretch_is_clear(ceiling: Ceiling, index: Int, samples: [Sample], i: Int) -> Bool {
+// This is about the piece's leg with the line to sample `i`. A leg is the time that one line of the
+// signal shares with one piece, so neither bends during it.
+pub spec fn leg_is_clear(ceiling: Ceiling, index: Int, samples: [Sample], i: Int) -> Bool {
   if not (0 < i < samples.size and 0 <= index < ceiling.pieces.size - 1) { return true }
   start = max(samples[i - 1].time, ceiling.pieces[index].start)
   end = min(samples[i].time, ceiling.pieces[index + 1].start)
@@ -61,7 +62,7 @@ pub proof fn samples_in_their_boxes_stay_under(ceiling: Ceiling, samples: [Sampl
     every i in 0..samples.size {
       sample_is_clear(ceiling, index, samples, i)
         and bend_is_clear(ceiling, index, samples, i)
-        and stretch_is_clear(ceiling, index, samples, i)
+        and leg_is_clear(ceiling, index, samples, i)
     }
   } by {
     if i > 0 {

@@ -11,7 +11,7 @@ import ./overrun_laws {
   can_compare, can_read, is_in_reach, joining_keeps_it_clear, overruns_are_lawful,
   raising_keeps_it_clear,
 }
-import ./verdict { bend_is_clear, is_clear, sample_is_clear, stays_under, stretch_is_clear }
+import ./verdict { bend_is_clear, is_clear, sample_is_clear, stays_under, leg_is_clear }
 
 // Says whether one ceiling spans the same time as another, and each of its boxes holds the other's.
 pub spec fn is_wider(wide: Ceiling, narrow: Ceiling) -> Bool {
@@ -186,7 +186,7 @@ proof fn a_sample_stays_clear(
 }
 
 // The time that a piece shares with the line to sample `i`.
-spec fn stretch_of(ceiling: Ceiling, index: Int, samples: [Sample], i: Int) -> Span {
+spec fn leg_of(ceiling: Ceiling, index: Int, samples: [Sample], i: Int) -> Span {
   require 0 < i < samples.size, 0 <= index < ceiling.pieces.size - 1
 
   Span {
@@ -208,12 +208,12 @@ proof fn a_bend_stays_clear(samples: [Sample], i: Int, narrow: Ceiling, wide: Ce
     spec whole = if start == time {
       Span { start, end: start }
     } else {
-      stretch_of(narrow, low, samples, i)
+      leg_of(narrow, low, samples, i)
     }
 
     spec (lower, higher) =
       (narrow.lines_at(narrow.pieces[low], time), wide.lines_at(wide.pieces[high], time))
-    prove bend_is_clear(narrow, low, samples, i) and stretch_is_clear(narrow, low, samples, i)
+    prove bend_is_clear(narrow, low, samples, i) and leg_is_clear(narrow, low, samples, i)
     a_wider_ceiling_is_nowhere_lower(narrow, low, wide, high, time)
     lines_can_be_read(narrow, low, whole)
     lines_can_be_read(wide, high, instant)
@@ -222,7 +222,7 @@ proof fn a_bend_stays_clear(samples: [Sample], i: Int, narrow: Ceiling, wide: Ce
 }
 
 // A piece of the wide ceiling can overlap many of the narrow one's, which this takes in turn.
-proof fn a_stretch_stays_clear(
+proof fn a_leg_stays_clear(
   samples: [Sample],
   i: Int,
   narrow: Ceiling,
@@ -243,14 +243,14 @@ proof fn a_stretch_stays_clear(
   prove low + 1 < narrow.pieces.size
   spec middle = narrow.pieces[low + 1].start
   spec first = if middle < span.end { Span { start: span.start, end: middle } } else { span }
-  spec whole = stretch_of(narrow, low, samples, i)
-  prove stretch_is_clear(narrow, low, samples, i)
+  spec whole = leg_of(narrow, low, samples, i)
+  prove leg_is_clear(narrow, low, samples, i)
   a_wider_ceiling_is_nowhere_lower(narrow, low, wide, high, span.start)
   lines_can_be_read(narrow, low, whole)
   lines_can_be_read(wide, high, first)
   raise(signal, narrow.lines_along(narrow.pieces[low]), whole, higher, first)
   if middle < span.end {
-    a_stretch_stays_clear(samples, i, narrow, low + 1, wide, high, Span {
+    a_leg_stays_clear(samples, i, narrow, low + 1, wide, high, Span {
       start: middle,
       end: span.end,
     })
@@ -274,15 +274,15 @@ pub proof fn a_curve_stays_under_a_wider_ceiling(
     every i in 0..samples.size {
       sample_is_clear(wide, high, samples, i)
         and bend_is_clear(wide, high, samples, i)
-        and stretch_is_clear(wide, high, samples, i)
+        and leg_is_clear(wide, high, samples, i)
     }
   } by {
     a_sample_stays_clear(samples, i, narrow, wide, high)
     a_bend_stays_clear(samples, i, narrow, wide, high)
     if i > 0 and high + 1 < wide.pieces.size {
-      spec span = stretch_of(wide, high, samples, i)
+      spec span = leg_of(wide, high, samples, i)
       if span.start < span.end {
-        a_stretch_stays_clear(samples, i, narrow, piece_at(narrow, span.start), wide, high, span)
+        a_leg_stays_clear(samples, i, narrow, piece_at(narrow, span.start), wide, high, span)
       }
     }
   }

@@ -18,7 +18,7 @@ spec fn is_clear_before(ceiling: Ceiling, samples: [Sample], time: F64) -> Bool 
         and (if piece.start < time { bend_is_clear(ceiling, index, samples, i) })
         and if sample.time <= time
             or (ceiling.pieces.get(index + 1) is some(later) and later.start <= time) {
-              stretch_is_clear(ceiling, index, samples, i)
+              leg_is_clear(ceiling, index, samples, i)
             }
     }
   }
@@ -48,7 +48,7 @@ spec fn has_reported(
   }
 }
 
-// Nothing bends between one stop and the next, so one stretch is all that there is to check.
+// Nothing bends between one stop and the next, so one leg is all that there is to check.
 proof fn a_sweep_skips_nothing(
   ceiling: Ceiling,
   index: Int,
@@ -63,7 +63,7 @@ proof fn a_sweep_skips_nothing(
 
   claim if is_clear_before(ceiling, samples, time)
       and is_clear_at(ceiling, samples, time)
-      and stretch_is_clear(ceiling, index, samples, next) {
+      and leg_is_clear(ceiling, index, samples, next) {
     is_clear_before(ceiling, samples, min(samples[next].time, ceiling.pieces[index + 1].start))
   }
 }

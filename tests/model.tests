@@ -11,7 +11,7 @@ import ./logs { Logbook, random_logbook }
 
 data Case { reference: List<Point>, actual: List<Point>, time: Int, value: Int }
 
-// An instant, or a stretch in which nothing bends or crosses, and the signal's height over the tube
+// An instant, or a period in which nothing bends or crosses, and the signal's height over the tube
 // at each end. `turn` counts the earlier probes that start at the same time.
 data Probe { start: Fraction, turn: Int, end: Fraction, first: Fraction, last: Fraction }
 
@@ -120,7 +120,7 @@ fn Case.height_at(self, time: Fraction) -> Fraction {
   values_at(@actual, time)[0].sub(@highest_allowed(time))
 }
 
-// Probes each critical time and each stretch between two, and joins the runs that are too high.
+// Probes each critical time and each period between two, and joins the runs that are too high.
 fn Case.strays_above(self) -> List<Stray> {
   var probes = List<Probe>()
   times = @critical_times()
@@ -131,7 +131,7 @@ fn Case.strays_above(self) -> List<Stray> {
       probes.push(Probe { start, turn, end: start, first: height, last: height })
     }
 
-    // The heights at a stretch's ends are extrapolated from inside, since either curve may jump.
+    // The heights at a period's ends are extrapolated from inside, since either curve may jump.
     end = times.get(i + 1) else continue
     near = @height_at(start.times(2).add(end).times(1, 3))
     far = @height_at(end.times(2).add(start).times(1, 3))
