@@ -100,11 +100,13 @@ pub spec fn Ceiling.is_over(self, samples: [Sample], tolerance: Tolerance) -> Bo
     }
 }
 
-// Says whether a line is a box's top, or joins the same corners of two neighbors, at this time.
+// Says whether a line is a box's top, or a corner line of two neighbors, at this time.
 pub spec fn is_edge(tops: [Top], line: Line, time: F64) -> Bool {
   any i, top in tops {
     (top.early <= time <= top.late and identical(line, Line.level(top.value)))
-      or (i > 0 and line.start.time <= time < line.end.time and joins(line, tops[i - 1], top))
+      or (i > 0
+        and line.start.time <= time < line.end.time
+        and is_corner_line(line, tops[i - 1], top))
   }
 }
 
@@ -112,11 +114,14 @@ pub spec fn is_edge(tops: [Top], line: Line, time: F64) -> Bool {
 pub spec fn is_lasting_edge(tops: [Top], line: Line, time: F64) -> Bool {
   any i, top in tops {
     (top.early <= time < top.late and identical(line, Line.level(top.value)))
-      or (i > 0 and line.start.time <= time < line.end.time and joins(line, tops[i - 1], top))
+      or (i > 0
+        and line.start.time <= time < line.end.time
+        and is_corner_line(line, tops[i - 1], top))
   }
 }
 
-pub spec fn joins(line: Line, from: Top, to: Top) -> Bool {
+// Says whether a line runs between the same corners of two boxes.
+pub spec fn is_corner_line(line: Line, from: Top, to: Top) -> Bool {
   line.start.value == from.value
     and line.end.value == to.value
     and ((line.start.time == from.early and line.end.time == to.early)
@@ -172,7 +177,7 @@ pub fn Ceiling.new(reference: [Sample], tolerance: Tolerance) -> Ceiling {
         _ = contenders.pop_back()
       }
 
-      proof a_box_joins(before, contenders.size, tops, begun, time)
+      proof a_box_becomes_a_contender(before, contenders.size, tops, begun, time)
       contenders.push_back(top)
       begun += 1
     }

@@ -1,4 +1,4 @@
-// Signals, as samples that are joined by straight lines, except across a dropout.
+// Signals, as samples with straight lines between them, except across a dropout.
 
 part proofs/curve
 
@@ -138,13 +138,13 @@ fn find_stretches(readings: [Sample], longest_pause: F64?) -> List<Span> {
   proved require are_acceptable(readings, true, longest_pause)
 
   claim are_stretches_up_to(result, readings, readings.size)
-  claim joins_up_to(result, readings, longest_pause, readings.size)
+  claim has_right_lines_up_to(result, readings, longest_pause, readings.size)
 
   longest = longest_pause else F64.infinity()
   var stretches = List<Span>()
   for index, reading in readings {
     invariant are_stretches_up_to(stretches, readings, index)
-    invariant joins_up_to(stretches, readings, longest_pause, index)
+    invariant has_right_lines_up_to(stretches, readings, longest_pause, index)
     invariant every stretch in stretches { index > 0 and stretch.end <= readings[index - 1].time }
     invariant if index > 0 and not readings[index - 1].is_lost() {
       stretches.size > 0 and stretches[stretches.size - 1].end == readings[index - 1].time
@@ -174,19 +174,19 @@ spec fn are_acceptable(readings: [Sample], nan_is_lost: Bool, longest_pause: F64
     }
 }
 
-// It has just the good readings, and joins just the neighbors that are both good and close enough.
+// It has just the good readings, and a line between just the neighbors that should have one.
 spec fn Curve.is_made_from(self, readings: [Sample], longest_pause: F64?) -> Bool {
   identical(@samples[..], readings.filter(reading => not reading.value.is_nan()))
     and (if @samples.size > 0 { @logged is some(span) and span.is_span_of(readings) })
     and every i in 1..readings.size {
       if readings[i - 1].time < readings[i].time {
         @covers_all(Span { start: readings[i - 1].time, end: readings[i].time })
-          == are_joined(readings[i - 1], readings[i], longest_pause)
+          == have_line_between(readings[i - 1], readings[i], longest_pause)
       }
     }
 }
 
-spec fn are_joined(earlier: Sample, later: Sample, longest_pause: F64?) -> Bool {
+spec fn have_line_between(earlier: Sample, later: Sample, longest_pause: F64?) -> Bool {
   not earlier.value.is_nan()
     and not later.value.is_nan()
     and if longest_pause is some(longest) { later.time - earlier.time <= longest }

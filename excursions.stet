@@ -251,8 +251,8 @@ fn line_to(samples: [Sample], index: Int) -> Line {
   Line { start: samples[index - 1], end: samples[index] }
 }
 
-// Joins overruns into excursions. At an instant, the ceiling is at least as high as just before and
-// just after, so an overrun there always connects with those of the legs on either side.
+// Gathers overruns into excursions. At an instant, the ceiling is at least as high as just before
+// and just after, so an overrun there always connects with those of the legs on either side.
 type Trail { side: Side, found: List<Ranked> = [], is_outside: Bool = false, visits: Int = 0 }
   claim every each in @found { each.excursion.side == @side }
 

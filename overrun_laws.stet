@@ -28,7 +28,7 @@ pub fn raising_keeps_it_clear(
 }
 
 // A signal that's clear before and after some time is clear throughout.
-pub fn joining_keeps_it_clear(signal: Line, lines: Lines, span: Span, middle: F64) -> Bool {
+pub fn splicing_keeps_it_clear(signal: Line, lines: Lines, span: Span, middle: F64) -> Bool {
   applies = can_compare(signal, lines, span)
     and span.start <= middle <= span.end
     and find_overrun(signal, lines, Span { start: span.start, end: middle }) is none
@@ -56,8 +56,8 @@ pub spec fn overruns_are_lawful() -> Bool {
       every lines: Lines {
         every span: Span {
           every middle: F64 {
-            joining_keeps_it_clear(signal, lines, span, middle) returns _
-              and joining_keeps_it_clear(signal, lines, span, middle)
+            splicing_keeps_it_clear(signal, lines, span, middle) returns _
+              and splicing_keeps_it_clear(signal, lines, span, middle)
           }
         }
       }

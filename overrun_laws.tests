@@ -71,7 +71,7 @@ test "a signal that's clear before and after some time is clear throughout" (see
   for _ in 0..200 {
     (signal, lines, span) = (draw.line(), draw.lines(), draw.span())
     expect can_compare(signal, lines, span)
-    expect joining_keeps_it_clear(signal, lines, span, draw.time_in(span))
+    expect splicing_keeps_it_clear(signal, lines, span, draw.time_in(span))
   }
 }
 
@@ -97,7 +97,7 @@ test "the laws hold where huge and tiny numbers are mixed" (seed: Int) {
     var lines = [signal; 3]
     for edit line in lines { line = any_line_over(edit rng, span) }
     expect can_compare(signal, lines, span)
-    expect joining_keeps_it_clear(signal, lines, span, times[1])
+    expect splicing_keeps_it_clear(signal, lines, span, times[1])
     expect raising_keeps_it_clear(signal, lines, span, lines, Span { ..span, end: times[1] })
     expect raising_keeps_it_clear(signal, lines, span, lines, Span { ..span, start: times[1] })
   }

@@ -2,13 +2,13 @@
 
 import ./ceiling {
   Ceiling, Lines, Tolerance, a_ceiling_is_made_of_edges, a_ceiling_is_over_each_box,
-  a_ceiling_is_over_lines_between_boxes, joins,
+  a_ceiling_is_over_lines_between_boxes, is_corner_line,
 }
 import ./crossing { is_plainly_clear }
 import ./curve { Sample, Span, is_valid }
 import ./line { Line }
 import ./overrun_laws {
-  can_compare, can_read, is_in_reach, joining_keeps_it_clear, overruns_are_lawful,
+  can_compare, can_read, is_in_reach, splicing_keeps_it_clear, overruns_are_lawful,
   raising_keeps_it_clear,
 }
 import ./verdict { bend_is_clear, is_clear, sample_is_clear, stays_under, leg_is_clear }
@@ -94,7 +94,7 @@ pub proof fn a_wider_ceiling_is_nowhere_lower(
       })
         and if i > 0
             and line.start.time <= time < line.end.time
-            and joins(line, narrow.tops[i - 1], top) {
+            and is_corner_line(line, narrow.tops[i - 1], top) {
               is_plainly_clear(line, wide.lines_at(higher, time))
                 and is_plainly_clear(line, wide.lines_along(higher))
             }
@@ -104,7 +104,9 @@ pub proof fn a_wider_ceiling_is_nowhere_lower(
       a_ceiling_is_over_each_box(wide, high, i, Sample { time, value: top.value })
     }
 
-    if i > 0 and line.start.time <= time < line.end.time and joins(line, narrow.tops[i - 1], top) {
+    if i > 0
+        and line.start.time <= time < line.end.time
+        and is_corner_line(line, narrow.tops[i - 1], top) {
       a_ceiling_is_over_lines_between_boxes(wide, high, i, line, time)
     }
   }
@@ -138,7 +140,7 @@ proof fn raise(signal: Line, lower: Lines, whole: Span, higher: Lines, piece: Sp
     and raising_keeps_it_clear(signal, lower, whole, higher, piece)
 }
 
-proof fn join(signal: Line, lines: Lines, span: Span, middle: F64) {
+proof fn splice(signal: Line, lines: Lines, span: Span, middle: F64) {
   require overruns_are_lawful(), can_compare(signal, lines, span), span.start <= middle <= span.end
   require is_clear(signal, lines, Span { start: span.start, end: middle })
   require is_clear(signal, lines, Span { start: middle, end: span.end })
@@ -256,7 +258,7 @@ proof fn a_leg_stays_clear(
     })
 
     lines_can_be_read(wide, high, span)
-    join(signal, higher, span, middle)
+    splice(signal, higher, span, middle)
   }
 }
 

@@ -30,7 +30,13 @@ spec fn are_contenders(contenders: [Top], tops: [Top], begun: Int, time: F64) ->
     }
 }
 
-proof fn a_box_joins(contenders: [Top], kept: Int, tops: [Top], begun: Int, time: F64) {
+proof fn a_box_becomes_a_contender(
+  contenders: [Top],
+  kept: Int,
+  tops: [Top],
+  begun: Int,
+  time: F64,
+) {
   require are_in_order(tops), 0 <= begun < tops.size, 0 <= kept <= contenders.size
   require are_contenders(contenders, tops, begun, time), time <= tops[begun].late
   require every i in kept..contenders.size { contenders[i].value <= tops[begun].value }

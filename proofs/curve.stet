@@ -15,10 +15,15 @@ spec fn are_stretches_up_to(stretches: [Span], readings: [Sample], done: Int) ->
     }
 }
 
-spec fn joins_up_to(stretches: [Span], readings: [Sample], longest_pause: F64?, done: Int) -> Bool {
+spec fn has_right_lines_up_to(
+  stretches: [Span],
+  readings: [Sample],
+  longest_pause: F64?,
+  done: Int,
+) -> Bool {
   every i in 1..readings.size {
     if i < done and readings[i - 1].time < readings[i].time {
-      are_joined(readings[i - 1], readings[i], longest_pause) == any stretch in stretches {
+      have_line_between(readings[i - 1], readings[i], longest_pause) == any stretch in stretches {
         stretch.start <= readings[i - 1].time and readings[i].time <= stretch.end
       }
     }

@@ -120,7 +120,7 @@ fn Case.height_at(self, time: Fraction) -> Fraction {
   values_at(@actual, time)[0].sub(@highest_allowed(time))
 }
 
-// Probes each critical time and each period between two, and joins the runs that are too high.
+// Probes each critical time and each period between two, and gathers the runs that are too high.
 fn Case.strays_above(self) -> List<Stray> {
   var probes = List<Probe>()
   times = @critical_times()
@@ -326,7 +326,7 @@ test "with dropouts, each two unbroken stretches are judged as they would be alo
   }
 }
 
-// Tries each whole time and each halfway between two, and joins the runs that are missing.
+// Tries each whole time and each halfway between two, and gathers the runs that are missing.
 fn missing_spans(reference: Logbook, actual: Logbook) -> List<(F64, F64)> {
   var spans = List<(F64, F64)>(), was_missing = false
   for half in 0..=2 * reference.entries[reference.entries.size - 1].point.time {
