@@ -7,9 +7,10 @@
 
 part proofs/ceiling
 
-import ./curve { Sample, is_in_range, is_valid }
 import ./crossing { is_plainly_clear }
+import ./curve { Sample, is_valid }
 import ./line { Line }
+import ./numbers { is_in_range }
 
 // How far a signal may be from the reference, in either direction. Both apply at once.
 pub data Tolerance { time: F64, value: F64 }

@@ -1,8 +1,9 @@
 // Where one line of a signal is above a ceiling's three lines at once.
 
 import ./ceiling { Lines }
-import ./curve { Sample, Span }
+import ./curve { Sample }
 import ./line { Line, interpolate, is_trusted }
+import ./spans { Span }
 
 // When a line is above the ceiling, and the first place where it's farthest above.
 pub data Overrun {

@@ -2,26 +2,10 @@
 
 part proofs/curve
 
-// The limit leaves room to add and subtract a few numbers without overflowing an F64.
-const largest_number = 1e300
-
-pub fn is_in_range(number: F64) -> Bool { -largest_number <= number <= largest_number }
-
-pub proof fn differences_are_finite(a: F64, b: F64) {
-  claim if is_in_range(a) and is_in_range(b) { (b - a).is_finite() }
-
-  if is_in_range(a) and is_in_range(b) {
-    // Rounding keeps the order of two differences, so each number is pushed to its limit in turn.
-    prove -largest_number - a <= b - a <= largest_number - a
-    prove -largest_number - largest_number <= -largest_number - a
-    prove largest_number - a <= largest_number - (-largest_number)
-  }
-}
+import ./numbers { is_in_range, largest_number }
+import ./spans { Span, are_apart, are_in_sequence }
 
 pub data Sample { time: F64, value: F64 }
-
-// The time from `start` to `end`, which may be a single instant.
-pub data Span { start: F64, end: F64 }
 
 // Samples in time order. Samples that share a time are a jump, as simulators record an event.
 pub type Curve {
@@ -37,12 +21,6 @@ pub type Curve {
   claim every stretch in @stretches {
     @logged is some(span) and span.start <= stretch.start and stretch.end <= span.end
   }
-
-pub spec fn are_apart(spans: [Span]) -> Bool {
-  (every span in spans { span.start <= span.end }) and every later in 0..spans.size {
-    every earlier in 0..later { spans[earlier].end < spans[later].start }
-  }
-}
 
 // Each runs from one sample to another, and each sample is in one.
 spec fn are_stretches_of(stretches: [Span], samples: [Sample]) -> Bool {
@@ -249,14 +227,6 @@ pub spec fn are_gaps_between(gaps: [Span], spans: [Span]) -> Bool {
     and every i, gap in gaps { gap.start == spans[i].end and gap.end == spans[i + 1].start }
 }
 
-pub spec fn Span.has(self, time: F64) -> Bool { @start <= time <= @end }
-
-pub spec fn Span.meets(self, other: Span) -> Bool { @start <= other.end and other.start <= @end }
-
-pub spec fn Span.is_span_of(self, samples: [Sample]) -> Bool {
-  samples.size > 0 and samples[0].time == @start and samples[samples.size - 1].time == @end
-}
-
 pub spec fn Curve.has_stretch(self, span: Span) -> Bool {
   any stretch in @stretches { identical(stretch, span) }
 }
@@ -353,13 +323,6 @@ pub fn Curve.missing_from(self, wanted: Span) -> List<Span> {
 
   if start < wanted.end { missing.push(Span { start, end: wanted.end }) }
   missing
-}
-
-// One may end just as the next starts.
-pub spec fn are_in_sequence(spans: [Span]) -> Bool {
-  every later in 0..spans.size {
-    every earlier in 0..later { spans[earlier].end <= spans[later].start }
-  }
 }
 
 // Returns the curve upside down, so that code for its highs can also find its lows.

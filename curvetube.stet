@@ -3,14 +3,16 @@
 pub module
 
 import ./ceiling
-import ./curve { are_gaps_between, are_in_sequence, is_in_range }
+import ./curve { are_gaps_between }
 import ./excursions { are_in_order }
 import ./joining { Joining, are_made_of, are_separate_events, take_in }
+import ./numbers { is_in_range }
 import ./section { Section, a_section_holds_what_follows_it, keep_to }
+import ./spans { are_in_sequence }
 import ./steps { measure }
 
 pub type Sample = curve.Sample
-pub type Span = curve.Span
+pub type Span = spans.Span
 pub type Curve = curve.Curve
 pub type CurveError = curve.CurveError
 pub type Tolerance = ceiling.Tolerance

@@ -4,8 +4,9 @@ part proofs/excursions
 
 import ./ceiling { Ceiling, a_ceiling_is_made_of_edges }
 import ./crossing { Overrun, find_overrun }
-import ./curve { Sample, Span, is_valid, upside_down }
+import ./curve { Sample, is_valid, upside_down }
 import ./line { Line }
+import ./spans { Span }
 import ./verdict { bend_is_clear, sample_is_clear, stays_under, leg_is_clear }
 
 pub type Side = above | below

@@ -2,9 +2,10 @@
 
 part proofs/joining
 
-import ./curve { Curve, Span, are_gaps_between }
+import ./curve { Curve, are_gaps_between }
 import ./excursions { Excursion, are_in_order }
 import ./section { keep_to }
+import ./spans { Span }
 
 // Holds what decides whether two excursions in a row are one event.
 pub data Joining { time: F64, reference_dropouts: [Span], recording_dropouts: [Span] }

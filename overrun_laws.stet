@@ -6,8 +6,8 @@
 
 import ./ceiling { Lines }
 import ./crossing { find_overrun }
-import ./curve { Span }
 import ./line { Line }
+import ./spans { Span }
 
 // A signal that's clear of some lines is clear of higher ones, for any part of that time.
 pub fn raising_keeps_it_clear(

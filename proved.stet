@@ -1,9 +1,10 @@
 // Laws that compare several calls. This file is only here for its proofs.
 
 import ./ceiling { Tolerance, top_of }
-import ./curve { Curve, Sample, is_in_range, upside_down }
+import ./curve { Curve, Sample, upside_down }
 import ./curvetube { Step, Tube }
 import ./joining { Joining, a_longer_time_makes_no_more_events, take_in }
+import ./numbers { is_in_range }
 import ./overrun_laws { overruns_are_lawful }
 import ./section { Section, is_near }
 import ./widening {

@@ -3,9 +3,11 @@
 part proofs/steps
 
 import ./corner { Corner }
-import ./curve { Curve, Sample, Span, differences_are_finite, is_in_range, is_valid }
+import ./curve { Curve, Sample, is_valid }
 import ./exact { least_positive }
 import ./line { Line, interpolate }
+import ./numbers { differences_are_finite, is_in_range }
+import ./spans { Span }
 
 // Marks a time when the signal is meant to go from one level to another, up or down.
 pub data Step {

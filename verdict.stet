@@ -4,8 +4,9 @@ import ./ceiling {
   Ceiling, Lines, a_ceiling_is_over_each_box, a_ceiling_is_over_lines_between_boxes,
 }
 import ./crossing { find_overrun }
-import ./curve { Sample, Span }
+import ./curve { Sample }
 import ./line { Line }
+import ./spans { Span }
 
 // Compares every piece of the ceiling with every sample, and with the line that leads to it.
 pub spec fn stays_under(ceiling: Ceiling, samples: [Sample]) -> Bool {
