@@ -3,12 +3,12 @@
 pub module
 
 import ./ceiling
-import ./curve { are_gaps_between }
+import ./curve { are_gaps_between, are_missing_from, is_uncovered_time_of }
 import ./excursions { are_in_order }
 import ./joining { Joining, are_made_of, are_separate_events, take_in }
 import ./numbers { is_in_range }
 import ./section { Section, a_section_holds_what_follows_it, keep_to }
-import ./spans { are_in_sequence }
+import ./spans
 import ./steps { measure }
 
 pub type Sample = curve.Sample
@@ -39,7 +39,8 @@ pub type Tube {
   claim @sections.size == @reference.stretches.size and every i, section in @sections {
     section.is_around(@reference, @reference.stretches[i], @tolerance)
   }
-  claim are_gaps_between(@dropouts, @reference.stretches) and @reference.has_lost_just(@unjudged)
+  claim are_gaps_between(@dropouts, @reference.stretches)
+    and is_uncovered_time_of(@unjudged, @reference)
   claim every mark in @marks { mark.reference.is_true_of(@reference, mark.step) }
 
 pub spec fn Tube.marked(self) -> [Step] { @marks.map(mark => mark.step) }
@@ -88,7 +89,7 @@ pub fn Tube.new(
   claim if succeeds {
     identical(result.sections, sections_around(reference, tolerance))
       and identical(result.dropouts, reference.dropouts())
-      and identical(result.unjudged, reference.lost_time())
+      and identical(result.unjudged, reference.uncovered_time())
   }
 
   spec can_join = if joining_time is some(time) { 0 <= time <= 1e300 }
@@ -120,7 +121,7 @@ pub fn Tube.new(
     span,
     sections: sections_around(reference, tolerance),
     dropouts: reference.dropouts(),
-    unjudged: reference.lost_time(),
+    unjudged: reference.uncovered_time(),
     marks,
     joining_time,
     reference: proof_only(reference),
@@ -189,23 +190,11 @@ pub fn Tube.check(self, recording: Curve) -> Report {
       and are_separate_events(result.excursions, time, @reference, recording)
   }
 
-  claim are_in_sequence(result.missing)
-  claim every span in result.missing { span.start <= span.end and @reference.covers_all(span) }
+  claim are_missing_from(result.missing, @reference.stretches, recording)
+  claim is_uncovered_time_of(result.unjudged, @reference)
   claim every time: F64 {
-    if @reference.covers(time) and not recording.covers(time) {
-      not result.passes() and any span in result.missing { span.has(time) }
-    }
+    if @reference.covers(time) and not recording.covers(time) { not result.passes() }
   }
-
-  claim every span in result.missing {
-    every time: F64 {
-      if span.start < time < span.end { not recording.covers(time) }
-    }
-  }
-
-  claim result.missing.is_empty()
-    == every stretch in @reference.stretches { recording.covers_all(stretch) }
-  claim @reference.has_lost_just(result.unjudged)
 
   claim identical(result.steps.map(each => each.step), @marked())
   claim every each in result.steps {
@@ -267,38 +256,12 @@ fn Tube.joined(self, take parts: List<Excursion>, recording: Curve) -> List<Excu
 }
 
 fn Tube.missing_in(self, recording: Curve) -> List<Span> {
-  claim are_in_sequence(result)
-  claim every span in result { span.start <= span.end and @reference.covers_all(span) }
-  claim every time: F64 {
-    if @reference.covers(time) and not recording.covers(time) {
-      any span in result { span.has(time) }
-    }
-  }
-
-  claim every span in result {
-    every time: F64 {
-      if span.start < time < span.end { not recording.covers(time) }
-    }
-  }
-
-  claim result.is_empty() == every stretch in @reference.stretches { recording.covers_all(stretch) }
+  claim are_missing_from(result, @reference.stretches, recording)
 
   spec stretches = @reference.stretches
   var missing = List<Span>()
   for i, section in @sections {
-    invariant are_in_sequence(missing)
-    invariant every span in missing { i > 0 and span.end <= stretches[i - 1].end }
-
-    // All that's missing from the stretches so far is listed.
-    invariant every j in 0..i {
-      every time: F64 {
-        if stretches[j].has(time) and not recording.covers(time) {
-          any span in missing { span.has(time) }
-        }
-      }
-    }
-
-    invariant missing.is_empty() == every j in 0..i { recording.covers_all(stretches[j]) }
+    invariant are_missing_from(missing, stretches[..i], recording)
 
     missing.append(recording.missing_from(section.span))
   }
