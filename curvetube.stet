@@ -3,7 +3,7 @@
 pub module
 
 import ./ceiling
-import ./curve { are_gaps_between, are_missing_from, is_uncovered_time_of }
+import ./curve { are_missing_from, is_uncovered_time_of }
 import ./excursions { are_in_order }
 import ./joining { Joining, are_made_of, are_separate_events, take_in }
 import ./numbers { is_in_range }
@@ -26,7 +26,6 @@ pub type Response = steps.Response
 pub type Tube {
   pub readonly span: Span,  // From the reference's first sample to its last.
   internal readonly sections: List<Section>,
-  dropouts: List<Span>,
   unjudged: List<Span>,
   marks: List<Mark>,
   pub readonly joining_time: F64?,
@@ -39,8 +38,7 @@ pub type Tube {
   claim @sections.size == @reference.stretches.size and every i, section in @sections {
     section.is_around(@reference, @reference.stretches[i], @tolerance)
   }
-  claim are_gaps_between(@dropouts, @reference.stretches)
-    and is_uncovered_time_of(@unjudged, @reference)
+  claim is_uncovered_time_of(@unjudged, @reference)
   claim every mark in @marks { mark.reference.is_true_of(@reference, mark.step) }
 
 pub spec fn Tube.marked(self) -> [Step] { @marks.map(mark => mark.step) }
@@ -88,7 +86,6 @@ pub fn Tube.new(
   // The joining time and the steps have no say in the tube's shape.
   claim if succeeds {
     identical(result.sections, sections_around(reference, tolerance))
-      and identical(result.dropouts, reference.dropouts())
       and identical(result.unjudged, reference.uncovered_time())
   }
 
@@ -120,7 +117,6 @@ pub fn Tube.new(
   Tube {
     span,
     sections: sections_around(reference, tolerance),
-    dropouts: reference.dropouts(),
     unjudged: reference.uncovered_time(),
     marks,
     joining_time,
@@ -251,8 +247,8 @@ fn Tube.joined(self, take parts: List<Excursion>, recording: Curve) -> List<Excu
   claim keep_to(result, @reference) and keep_to(result, recording)
 
   time = @joining_time else return parts
-  dropouts = recording.dropouts()
-  Joining { time, reference_dropouts: @dropouts, recording_dropouts: dropouts }.join(parts)
+  unrecorded = recording.uncovered_time()
+  Joining { time, unjudged: @unjudged, unrecorded }.join(parts)
 }
 
 fn Tube.missing_in(self, recording: Curve) -> List<Span> {

@@ -2,28 +2,33 @@
 
 part proofs/joining
 
-import ./curve { Curve, are_gaps_between }
+import ./curve { Curve, is_uncovered_time_of }
 import ./excursions { Excursion, are_in_order }
 import ./section { keep_to }
 import ./spans { Span }
 
 // Holds what decides whether two excursions in a row are one event.
-pub data Joining { time: F64, reference_dropouts: [Span], recording_dropouts: [Span] }
+pub data Joining {
+  time: F64,
+  unjudged: [Span],    // The reference's uncovered time.
+  unrecorded: [Span],  // The recording's.
+}
 
 fn Joining.connects(self, earlier: Excursion, later: Excursion) -> Bool {
   earlier.side == later.side and @bridges(Span { start: earlier.end, end: later.start })
 }
 
-// The signal isn't known to be back inside during a dropout, so nothing joins across one.
+// The signal isn't known to be back inside during a dropout, so nothing joins across one. No other
+// uncovered time can come between two excursions.
 fn Joining.bridges(self, between: Span) -> Bool {
   between.end - between.start <= @time
-    and not has_dropout(between, @reference_dropouts)
-    and not has_dropout(between, @recording_dropouts)
+    and not overlaps_any(between, @unjudged)
+    and not overlaps_any(between, @unrecorded)
 }
 
-fn has_dropout(span: Span, dropouts: [Span]) -> Bool {
+fn overlaps_any(span: Span, uncovered: [Span]) -> Bool {
   claim every curve: Curve {
-    if are_gaps_between(dropouts, curve.stretches)
+    if is_uncovered_time_of(uncovered, curve)
         and span.start <= span.end
         and curve.covers(span.start)
         and curve.covers(span.end) {
@@ -32,11 +37,11 @@ fn has_dropout(span: Span, dropouts: [Span]) -> Bool {
   }
 
   claim every curve: Curve {
-    if are_gaps_between(dropouts, curve.stretches) and curve.covers_all(span) { not result }
+    if is_uncovered_time_of(uncovered, curve) and curve.covers_all(span) { not result }
   }
 
-  next = dropouts.partition_point(dropout => dropout.end <= span.start)
-  dropouts.get(next) is some(dropout) and dropout.start < span.end
+  index = uncovered.partition_point(each => each.end <= span.start)
+  uncovered.get(index) is some(next) and next.start < span.end
 }
 
 // Says whether each part lies within a whole on the same side that's at least as deep.
@@ -94,8 +99,8 @@ pub fn Joining.join(self, parts: [Excursion]) -> List<Excursion> {
   claim take_in(result, parts) and are_made_of(result, parts, @time)
   claim every reference: Curve {
     every recording: Curve {
-      if are_gaps_between(@reference_dropouts, reference.stretches)
-          and are_gaps_between(@recording_dropouts, recording.stretches) {
+      if is_uncovered_time_of(@unjudged, reference)
+          and is_uncovered_time_of(@unrecorded, recording) {
         are_separate_events(result, @time, reference, recording)
       }
     }
@@ -103,7 +108,7 @@ pub fn Joining.join(self, parts: [Excursion]) -> List<Excursion> {
 
   claim result.size == @count_events(parts, parts.size)
   claim every curve: Curve {
-    if @has_dropouts_of(curve) and keep_to(parts, curve) { keep_to(result, curve) }
+    if @has_uncovered_time_of(curve) and keep_to(parts, curve) { keep_to(result, curve) }
   }
 
   var joined = List<Excursion>()
@@ -115,7 +120,7 @@ pub fn Joining.join(self, parts: [Excursion]) -> List<Excursion> {
     invariant joined.size == @count_events(parts, i)
     invariant if i > 0 { joined[joined.size - 1].side == parts[i - 1].side }
     invariant every curve: Curve {
-      if @has_dropouts_of(curve) and keep_to(parts, curve) { keep_to(joined, curve) }
+      if @has_uncovered_time_of(curve) and keep_to(parts, curve) { keep_to(joined, curve) }
     }
 
     if i > 0 and @connects(parts[i - 1], part) {

@@ -241,9 +241,9 @@ pub proof fn a_longer_joining_time_never_gives_more_excursions(
 
   if Tube.new(reference, tolerance, steps, shorter) returns tube
       and tube.excursions_of(recording) returns parts
-      and reference.dropouts() returns reference_dropouts
-      and recording.dropouts() returns recording_dropouts {
-    spec joining = Joining { time: shorter, reference_dropouts, recording_dropouts }
+      and reference.uncovered_time() returns unjudged
+      and recording.uncovered_time() returns unrecorded {
+    spec joining = Joining { time: shorter, unjudged, unrecorded }
     a_longer_time_makes_no_more_events(joining, longer, parts, parts.size)
   }
 }

@@ -92,16 +92,14 @@ pub spec fn Curve.has_lost_just(self, spans: [Span]) -> Bool { is_uncovered_time
 
 // Returns the dropouts in time order. Each is the time strictly between its span's two ends.
 pub fn Curve.dropouts(self) -> List<Span> {
-  claim are_gaps_between(result, @stretches)
+  claim result.size == max(@stretches.size - 1, 0)
+  claim every i, span in result {
+    span.start == @stretches[i].end and span.end == @stretches[i + 1].start
+  }
 
   if @stretches.is_empty() { return [] }
   List.filled_by(@stretches.size - 1, i => Span {
     start: @stretches[i].end,
     end: @stretches[i + 1].start,
   })
-}
-
-pub spec fn are_gaps_between(gaps: [Span], spans: [Span]) -> Bool {
-  gaps.size == max(spans.size - 1, 0)
-    and every i, gap in gaps { gap.start == spans[i].end and gap.end == spans[i + 1].start }
 }

@@ -2,9 +2,8 @@
 
 part of joining
 
-spec fn Joining.has_dropouts_of(self, curve: Curve) -> Bool {
-  are_gaps_between(@reference_dropouts, curve.stretches)
-    or are_gaps_between(@recording_dropouts, curve.stretches)
+spec fn Joining.has_uncovered_time_of(self, curve: Curve) -> Bool {
+  is_uncovered_time_of(@unjudged, curve) or is_uncovered_time_of(@unrecorded, curve)
 }
 
 // Counts the first `n` parts that don't join the one before.
