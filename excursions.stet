@@ -1,13 +1,6 @@
-// Follows a recording along a tube, and lists where it's outside.
+// What a report says of the time outside a tube, and the terms that claims use for it.
 
-part proofs/excursions
-
-import ./ceiling { Ceiling, a_ceiling_is_made_of_edges }
-import ./crossing { Overrun, find_overrun }
-import ./curve { Sample, is_valid, upside_down }
-import ./line { Line }
 import ./spans { Span }
-import ./verdict { bend_is_clear, sample_is_clear, stays_under, leg_is_clear }
 
 pub type Side = above | below
 
@@ -19,39 +12,6 @@ pub data Excursion {
   depth: F64,  // The greatest distance in value from the tube's edge.
   deepest_at: F64,
 } where start <= deepest_at <= end and depth > 0
-
-// Times can't say which of two excursions came first, since readings share them and crossings round
-// to them. The one with the lower rank did, whichever sides they're on.
-data Ranked { excursion: Excursion, rank: Int }
-
-// Returns the excursions within `span`, which the recording and the tube both have to cover.
-pub fn find_excursions(
-  upper: Ceiling,
-  mirrored_lower: Ceiling,
-  samples: [Sample],
-  mirrored: [Sample],
-  span: Span,
-) -> List<Excursion> {
-  proved require is_valid(samples), identical(mirrored, upside_down(samples))
-  proved require is_shared(span, upper, samples), is_shared(span, mirrored_lower, samples)
-
-  claim are_in_order(result) and are_within(result, span)
-  claim result.is_empty() == (stays_under(upper, samples) and stays_under(mirrored_lower, mirrored))
-
-  claim every sample in samples {
-    if span.has(sample.time) and upper.is_under(sample) { is_reported(result, sample.time, :above) }
-  }
-
-  claim every sample in mirrored {
-    if span.has(sample.time) and mirrored_lower.is_under(sample) {
-      is_reported(result, sample.time, :below)
-    }
-  }
-
-  above = sweep(upper, samples, span, :above)
-  below = sweep(mirrored_lower, mirrored, span, :below)
-  put_in_order(above + below)
-}
 
 pub spec fn are_in_order(excursions: [Excursion]) -> Bool {
   every later in 0..excursions.size {
@@ -68,240 +28,4 @@ pub spec fn Excursion.has(self, time: F64) -> Bool { @start <= time <= @end }
 // Trimming could hand the time to a neighbor, so this doesn't say that it's the same excursion.
 pub spec fn is_reported(excursions: [Excursion], time: F64, side: Side) -> Bool {
   (any each in excursions { each.has(time) }) and any each in excursions { each.side == side }
-}
-
-// Where a recording goes straight through a thin tube, rounding can put its exit on one side before
-// its entry from the other, so this also trims them to meet.
-fn put_in_order(take found: List<Ranked>) -> List<Excursion> {
-  spec given = (old found).map(each => each.excursion)
-
-  claim are_in_order(result)
-  claim result.size == given.size
-  claim every span: Span {
-    if are_within(given, span) { are_within(result, span) }
-  }
-
-  claim every each in given {
-    any kept in result { kept.side == each.side and kept.depth == each.depth }
-  }
-
-  claim every each in given {
-    every time: F64 {
-      if each.has(time) {
-        any kept in result { kept.has(time) }
-      }
-    }
-  }
-
-  found.sort_by_int(each => each.rank)
-  without_overlaps(found.map(each => each.excursion))
-}
-
-// Time that two excursions share goes to the first, and so does any that the second has before it.
-fn without_overlaps(found: [Excursion]) -> List<Excursion> {
-  claim are_in_order(result)
-  claim result.size == found.size
-  claim every i, each in found {
-    result[i].side == each.side and result[i].depth == each.depth
-  }
-
-  // No time is lost.
-  claim every each in found {
-    every time: F64 {
-      if each.has(time) {
-        any kept in result { kept.has(time) }
-      }
-    }
-  }
-
-  // None is added at either end.
-  claim every span: Span {
-    if are_within(found, span) { are_within(result, span) }
-  }
-
-  // An excursion that overlaps no other is left alone.
-  claim every i, each in found {
-    if is_in_place(found, i) { result[i].has_times_of(each) }
-  }
-
-  starts = earliest_starts(found)
-  var ordered = List<Excursion>()
-  for i, next in found {
-    invariant ordered.size == i and are_in_order(ordered)
-    invariant if i > 0 {
-      any j in 0..i { ordered[i - 1].end == found[j].end }
-    }
-
-    invariant every time: F64 {
-      if i > 0 and starts[i - 1] <= time <= ordered[i - 1].end {
-        any kept in ordered { kept.has(time) }
-      }
-    }
-
-    invariant every j in 0..i {
-      if is_in_place(found, j) { ordered[j].has_times_of(found[j]) }
-    }
-
-    start = max(starts[i], ordered.last()?.end else starts[i])
-    end = max(next.end, start)
-    ordered.push(Excursion { ..next, start, end, deepest_at: max(next.deepest_at, start) })
-  }
-
-  ordered
-}
-
-spec fn Excursion.has_times_of(self, other: Excursion) -> Bool {
-  @start == other.start and @end == other.end and @deepest_at == other.deepest_at
-}
-
-spec fn is_in_place(excursions: [Excursion], at: Int) -> Bool {
-  every i, other in excursions {
-    (if i < at < excursions.size { other.end <= excursions[at].start })
-      and (if 0 <= at < i { excursions[at].end <= other.start })
-  }
-}
-
-// Returns, for each excursion, the earliest time at which it or a later one starts.
-fn earliest_starts(found: [Excursion]) -> List<F64> {
-  claim result.size == found.size
-  claim every later in 0..found.size {
-    every i in 0..=later {
-      result[i] <= found[later].start and result[i] <= result[later]
-    }
-  }
-
-  claim every i, start in result {
-    any later in i..found.size { start == found[later].start }
-  }
-
-  var starts = found.map(each => each.start)
-  for i in reverse 1..starts.size { starts[i - 1] = min(starts[i - 1], starts[i]) }
-  starts
-}
-
-// Says whether a span is all of the time that a ceiling and a curve both cover.
-pub spec fn is_shared(span: Span, ceiling: Ceiling, samples: [Sample]) -> Bool {
-  samples.size > 0
-    and span.start <= span.end
-    and span.start == max(ceiling.pieces[0].start, samples[0].time)
-    and span.end
-      == min(ceiling.pieces[ceiling.pieces.size - 1].start, samples[samples.size - 1].time)
-}
-
-// Visits each instant at which the curve or the ceiling bends, and each leg between two of them.
-// A tube's two edges bend at the same times, so the sweeps of both make the same visits.
-fn sweep(ceiling: Ceiling, samples: [Sample], span: Span, side: Side) -> List<Ranked> {
-  proved require is_valid(samples), is_shared(span, ceiling, samples)
-
-  claim result.is_empty() == stays_under(ceiling, samples)
-  claim every each in result { each.excursion.side == side }
-  claim are_within(result.map(each => each.excursion), span)
-  claim has_reported(result, ceiling, samples, span, samples.size)
-
-  var trail = Trail { side }, time = span.start, index = ceiling.find_piece(time)
-  var next = samples.partition_point(sample => sample.time < time)
-  loop {
-    invariant span.start <= time <= span.end and is_at(ceiling, index, samples, next, time)
-    invariant if trail.is_empty() { is_clear_before(ceiling, samples, time) }
-    invariant if stays_under(ceiling, samples) { trail.is_empty() }
-    invariant trail.side == side and trail.ends_by(time)
-    invariant has_reported(trail.found, ceiling, samples, span, next)
-    invariant trail.starts_from(span.start)
-
-    piece = ceiling.pieces[index]
-    lines = ceiling.lines_at(piece, time)
-    spec was_empty = trail.is_empty()
-    if samples[next].time > time {
-      trail.add(find_overrun(line_to(samples, next), lines, instant(piece.start)))
-      prove trail.is_empty() == (was_empty and bend_is_clear(ceiling, index, samples, next))
-    }
-
-    spec (first, is_empty) = (next, trail.is_empty())
-    while samples.get(next) is some(sample) and sample.time == time {
-      invariant first <= next <= samples.size and every i in first..next { samples[i].time == time }
-      invariant trail.is_empty()
-        == (is_empty and every i in first..next { sample_is_clear(ceiling, index, samples, i) })
-      invariant trail.side == side and trail.ends_by(time)
-      invariant has_reported(trail.found, ceiling, samples, span, next)
-      invariant trail.starts_from(span.start)
-
-      proof a_ceiling_is_made_of_edges(ceiling, index, sample.time)
-      trail.add(find_overrun(Line.level(sample.value), lines, instant(sample.time)))
-      next += 1
-    }
-
-    prove if stays_under(ceiling, samples) { trail.is_empty() }
-    prove if trail.is_empty() { is_clear_at(ceiling, samples, time) }
-    if time == span.end { return trail.found }
-
-    signal = line_to(samples, next)
-    piece_end = ceiling.pieces[index + 1].start
-    proof a_sweep_skips_nothing(ceiling, index, samples, next, time)
-    start = max(signal.start.time, piece.start)
-    time = min(signal.end.time, piece_end)
-    spec is_still_empty = trail.is_empty()
-    trail.add(find_overrun(signal, ceiling.lines_along(piece), Span { start, end: time }))
-    prove trail.is_empty() == (is_still_empty and leg_is_clear(ceiling, index, samples, next))
-    if time == piece_end { index += 1 }
-  }
-}
-
-fn instant(time: F64) -> Span { Span { start: time, end: time } }
-
-fn line_to(samples: [Sample], index: Int) -> Line {
-  Line { start: samples[index - 1], end: samples[index] }
-}
-
-// Gathers overruns into excursions. At an instant, the ceiling is at least as high as just before
-// and just after, so an overrun there always connects with those of the legs on either side.
-type Trail { side: Side, found: List<Ranked> = [], is_outside: Bool = false, visits: Int = 0 }
-  claim every each in @found { each.excursion.side == @side }
-
-spec fn Trail.is_empty(self) -> Bool { @found.is_empty() }
-
-spec fn Trail.starts_from(self, time: F64) -> Bool {
-  every each in @found { time <= each.excursion.start }
-}
-
-spec fn Trail.ends_by(self, time: F64) -> Bool {
-  every each in @found { each.excursion.end <= time }
-}
-
-spec fn Trail.has(self, time: F64) -> Bool {
-  any each in @found { each.excursion.has(time) }
-}
-
-fn Trail.add(edit self, overrun: Overrun?) {
-  claim @is_empty() == ((old self).is_empty() and overrun is none)
-  claim @side == old @side
-  claim if overrun is none { identical(@found, old @found) }
-  claim if overrun is some(added) and (old self).ends_by(added.start) {
-    @ends_by(added.end) and every time: F64 {
-      if added.start <= time <= added.end or (old self).has(time) { @has(time) }
-    }
-  }
-
-  claim every time: F64 {
-    if overrun is some(added) and time <= added.start and (old self).starts_from(time) {
-      @starts_from(time)
-    }
-  }
-
-  @visits += 1
-  was_outside = replace(edit @is_outside, overrun is not none)
-  Overrun { start, end, depth, deepest_at, crosses_out } = overrun else return
-  if not was_outside {
-    // A leg that's outside on both sides starts out on one, and then crosses out on the other.
-    rank = 2 * @visits + if crosses_out { 1 } else { 0 }
-    @found.push(Ranked {
-      excursion: Excursion { side: @side, start, end, depth, deepest_at },
-      rank,
-    })
-
-    return
-  }
-
-  edit current = @found[@found.size - 1].excursion
-  current.end = end
-  if depth > current.depth { current = Excursion { ..current, depth, deepest_at } }
 }

@@ -1,6 +1,6 @@
 // How far a sweep has got.
 
-part of excursions
+part of sweep
 
 // It has reached `time`, in the piece at `index`, and `next` is the first sample that isn't before.
 spec fn is_at(ceiling: Ceiling, index: Int, samples: [Sample], next: Int, time: F64) -> Bool {
