@@ -7,13 +7,10 @@ import ./crossing { Overrun, find_overrun }
 import ./curve { Sample, is_valid, upside_down }
 import ./excursions { Excursion, Side, are_in_order, are_within, is_reported }
 import ./line { Line }
+import ./ranking { Ranked, in_signal_order, rank_at }
 import ./spans { Span }
 import ./trimming { without_overlaps }
 import ./verdict { bend_is_clear, leg_is_clear, sample_is_clear, stays_under }
-
-// Times can't say which of two excursions came first, since readings share them and crossings round
-// to them. The one with the lower rank did, whichever sides they're on.
-data Ranked { excursion: Excursion, rank: Int }
 
 // Returns the excursions within `span`, which the recording and the tube both have to cover.
 pub fn find_excursions(
@@ -41,34 +38,7 @@ pub fn find_excursions(
 
   above = sweep(upper, samples, span, :above)
   below = sweep(mirrored_lower, mirrored, span, :below)
-  put_in_order(above + below)
-}
-
-// Where a recording goes straight through a thin tube, rounding can put its exit on one side before
-// its entry from the other, so this also trims them to meet.
-fn put_in_order(take found: List<Ranked>) -> List<Excursion> {
-  spec given = (old found).map(each => each.excursion)
-
-  claim are_in_order(result)
-  claim result.size == given.size
-  claim every span: Span {
-    if are_within(given, span) { are_within(result, span) }
-  }
-
-  claim every each in given {
-    any kept in result { kept.side == each.side and kept.depth == each.depth }
-  }
-
-  claim every each in given {
-    every time: F64 {
-      if each.has(time) {
-        any kept in result { kept.has(time) }
-      }
-    }
-  }
-
-  found.sort_by_int(each => each.rank)
-  without_overlaps(found.map(each => each.excursion))
+  without_overlaps(in_signal_order(above + below))
 }
 
 // Says whether a span is all of the time that a ceiling and a curve both cover.
@@ -81,7 +51,8 @@ pub spec fn is_shared(span: Span, ceiling: Ceiling, samples: [Sample]) -> Bool {
 }
 
 // Visits each instant at which the curve or the ceiling bends, and each leg between two of them.
-// A tube's two edges bend at the same times, so the sweeps of both make the same visits.
+// A leg is the time that one line of the curve shares with one piece. No visit may be skipped, even
+// a clear one, since ranking.stet compares the two sides by their counts of visits.
 fn sweep(ceiling: Ceiling, samples: [Sample], span: Span, side: Side) -> List<Ranked> {
   proved require is_valid(samples), is_shared(span, ceiling, samples)
 
@@ -146,7 +117,12 @@ fn line_to(samples: [Sample], index: Int) -> Line {
 
 // Gathers overruns into excursions. At an instant, the ceiling is at least as high as just before
 // and just after, so an overrun there always connects with those of the legs on either side.
-type Trail { side: Side, found: List<Ranked> = [], is_outside: Bool = false, visits: Int = 0 }
+type Trail {
+  side: Side,
+  found: List<Ranked> = [],
+  is_outside: Bool = false,  // The latest visit found an overrun.
+  visits: Int = 0,  // How many the sweep has made, inside or outside. It ranks each new excursion.
+}
   claim every each in @found { each.excursion.side == @side }
 
 spec fn Trail.is_empty(self) -> Bool { @found.is_empty() }
@@ -163,6 +139,7 @@ spec fn Trail.has(self, time: F64) -> Bool {
   any each in @found { each.excursion.has(time) }
 }
 
+// Records one visit, and any overrun that it found.
 fn Trail.add(edit self, overrun: Overrun?) {
   claim @is_empty() == ((old self).is_empty() and overrun is none)
   claim @side == old @side
@@ -183,13 +160,8 @@ fn Trail.add(edit self, overrun: Overrun?) {
   was_outside = replace(edit @is_outside, overrun is not none)
   Overrun { start, end, depth, deepest_at, crosses_out } = overrun else return
   if not was_outside {
-    // A leg that's outside on both sides starts out on one, and then crosses out on the other.
-    rank = 2 * @visits + if crosses_out { 1 } else { 0 }
-    @found.push(Ranked {
-      excursion: Excursion { side: @side, start, end, depth, deepest_at },
-      rank,
-    })
-
+    excursion = Excursion { side: @side, start, end, depth, deepest_at }
+    @found.push(Ranked { excursion, rank: rank_at(@visits, crosses_out) })
     return
   }
 

@@ -2,29 +2,6 @@ import random
 import ./ceiling { Tolerance }
 import ./curve { Curve }
 
-fn excursion(side: Side, start: F64, end: F64) -> Excursion {
-  Excursion { side, start, end, depth: 1, deepest_at: start }
-}
-
-fn ranked(rank: Int, side: Side, start: F64, end: F64) -> Ranked {
-  Ranked { excursion: excursion(side, start, end), rank }
-}
-
-test "time that two excursions share goes to the first" {
-  expect put_in_order([ranked(2, :above, 4, 9), ranked(1, :below, 0, 5)])
-    == [excursion(:below, 0, 5), excursion(:above, 5, 9)]
-}
-
-test "an excursion that starts before a shorter one hands that time over, and doesn't lose it" {
-  expect put_in_order([ranked(2, :above, 4, 20), ranked(1, :below, 5, 6)])
-    == [Excursion { ..excursion(:below, 4, 6), deepest_at: 5 }, excursion(:above, 6, 20)]
-}
-
-test "an excursion that ends after a shorter one still comes first, and keeps its time" {
-  expect put_in_order([ranked(2, :below, 18, 19), ranked(1, :above, 0, 20)])
-    == [excursion(:above, 0, 20), excursion(:below, 20, 20)]
-}
-
 fn straight(start: Sample, end: Sample) -> Curve { Curve.new([start, end]) }
 
 // The fainter the angle, the farther rounding moves a crossing. About one in a hundred overlaps.
@@ -47,7 +24,7 @@ test "a recording that cuts through a thin tube is trimmed by under a millionth 
     below = sweep(mirrored_lower, recording.mirrored().samples, span, :below)
     found = (above + below).map(each => each.excursion)
     if found is [first, second] and first.end > second.start { overlaps += 1 }
-    for kept in put_in_order(above + below) {
+    for kept in without_overlaps(in_signal_order(above + below)) {
       expect found.any(each => {
         each.side == kept.side
           and each.start.is_near(kept.start, 1e-6)
