@@ -1,5 +1,5 @@
 import curvetube { Curve, CurveError, Sample, Span }
-import ./helpers { curve_of }
+import ./helpers { curve_of, ends_of }
 
 test "columns are paired up" {
   curve = Curve.from_columns([0.0, 2.0], [5.0, 7.0])
@@ -25,7 +25,7 @@ test "a number that can't be worked with is refused" {
 
 fn missing(times: [F64]) -> List<(F64, F64)> {
   curve = curve_of(times.map(time => (time, 0.0)))
-  curve.missing_from(Span { start: 10, end: 20 }).map(span => (span.start, span.end))
+  ends_of(curve.missing_from(Span { start: 10, end: 20 }))
 }
 
 test "time before the first sample and after the last is missing" {

@@ -1,8 +1,5 @@
 import curvetube { Excursion, Span }
-import ./helpers { curve_of, tube_of }
-
-const edge: List<(F64, F64)> = [(0, 0), (4, 0), (5, 8), (10, 8)]
-const flat: List<(F64, F64)> = [(0, 0), (10, 0)]
+import ./helpers { curve_of, edge, flat, tube_of }
 
 test "an edge that has moved passes, if the time allowance covers the move" {
   late = curve_of([(0, 0), (4.5, 0), (5.5, 8), (10, 8)])
@@ -15,7 +12,7 @@ test "an edge that has moved passes, if the time allowance covers the move" {
 }
 
 test "a peak that the recording skipped is found between its samples" {
-  tube = tube_of([(0, 0), (3, 0), (5, 8), (7, 0), (10, 0)], time: 0.5, value: 1)
+  tube = tube_of([(0, 0), (3, 0), (5, 8), (7, 0), (10, 0)])
   expect tube.check(curve_of(flat)).excursions
     == [Excursion { side: :below, start: 3.75, end: 6.25, depth: 5, deepest_at: 5 }]
 }

@@ -1,16 +1,15 @@
 // The limits that README.md warns of, and what it advises for each.
 
-import curvetube { Excursion, Report, Response, Step, Tolerance, Tube }
-import ./helpers { curve_of, ends_of, log_of, lost, tube_of }
+import curvetube { Excursion, Report, Response, Step, Tube }
+import ./helpers { curve_of, edge, ends_of, flat, log_of, lost, tube_of, usual }
 
 test "a recording may leave out a short pulse, unless the allowance is under half of it" {
   end = each(5.9, 6.0)
   pulse: List<(F64, F64)> = [(0, 0), (5, 0), (5, 100), (end, 100), (end, 0), (10, 0)]
-  flat: List<(F64, F64)> = [(0, 0), (10, 0)]
-  expect tube_of(pulse, time: 0.5, value: 1).check(curve_of(flat)).passes()
-  expect not tube_of(pulse, time: 0.44, value: 1).check(curve_of(flat)).passes()
+  expect tube_of(pulse).check(curve_of(flat)).passes()
+  expect not tube_of(pulse, time: 0.44).check(curve_of(flat)).passes()
 
-  swapped = tube_of(flat, time: 0.5, value: 1).check(curve_of(pulse))
+  swapped = tube_of(flat).check(curve_of(pulse))
   expect swapped.excursions == [Excursion { side: :above, start: 5, end, depth: 99, deepest_at: 5 }]
 }
 
@@ -18,19 +17,18 @@ test "an early run fails where the reference ends or drops out, unless it's stea
   moving = each(curve_of([(0, 0), (10, 100)]), log_of([(0, 0), (10, 100), (11, lost), (12, 120)]))
 
   early = curve_of([(-1, -7.5), (11, 112.5)])
-  expect Tube.new(moving, Tolerance { time: 0.5, value: 1 }).check(early).excursions
+  expect Tube.new(moving, usual).check(early).excursions
     == [Excursion { side: :above, start: 9.85, end: 10, depth: 1.5, deepest_at: 10 }]
 
-  steady = tube_of([(0, 0), (10, 100), (11, 100)], time: 0.5, value: 1)
+  steady = tube_of([(0, 0), (10, 100), (11, 100)])
   expect steady.check(curve_of([(-1, -7.5), (9.75, 100), (11, 100)])).passes()
 }
 
 fn settling_time_of_ringing(end: F64) -> F64? {
   step = Step { start: 0, end, from: 0, to: 8 }
-  tube = Tube.new(curve_of([(0, 0), (1, 8), (10, 8)]), Tolerance { time: 0.5, value: 1 }, [step])
+  tube = tube_of([(0, 0), (1, 8), (10, 8)], steps: [step])
   ringing = curve_of([(0, 0), (1, 12), (3, 4), (5, 12), (7, 4), (9, 12), (10, 8)])
-  response = tube.check(ringing).steps[0].recording else panic("the whole step was recorded")
-  response.settling_time
+  response_in(tube.check(ringing)).settling_time
 }
 
 test "a signal that's still ringing has a settling time if it's in the band as the step ends" {
@@ -40,9 +38,8 @@ test "a signal that's still ringing has a settling time if it's in the band as t
 
 // Checks a recording against a reference that steps from 0 to 8, with that step marked.
 fn check_step(points: [(F64, F64)]) -> Report {
-  reference = curve_of([(0, 0), (4, 0), (5, 8), (10, 8)])
   step = Step { start: 4, end: 10, from: 0, to: 8 }
-  Tube.new(reference, Tolerance { time: 0.5, value: 1 }, [step]).check(curve_of(points))
+  tube_of(edge, steps: [step]).check(curve_of(points))
 }
 
 fn response_in(report: Report) -> Response {
@@ -83,25 +80,23 @@ test "a recording passes though its step is worse than the reference's" {
 
 test "a tail that's 100 times too high passes, unless it has a tighter tube of its own" {
   recording = curve_of([(0, 1000), (1, 0.1), (10, 0.1)])
-  expect tube_of([(0, 1000), (1, 0.001), (10, 0.001)], time: 0.5, value: 1)
-    .check(recording)
-    .passes()
+  expect tube_of([(0, 1000), (1, 0.001), (10, 0.001)]).check(recording).passes()
 
-  tail = tube_of([(1, 0.001), (10, 0.001)], time: 0.5, value: 0.0001)
+  tail = tube_of([(1, 0.001), (10, 0.001)], value: 0.0001)
   expect tail.check(recording).excursions.map(each => (each.start, each.end)) == [(1, 10)]
 }
 
 test "0.8 is just outside 0.7 plus 0.1, and inside with half a step more" {
   reference: List<(F64, F64)> = [(0, 0.7), (10, 0.7)]
   recording = curve_of([(0, 0.8), (10, 0.8)])
-  expect tube_of(reference, time: 0.5, value: 0.1).check(recording).excursions
+  expect tube_of(reference, value: 0.1).check(recording).excursions
     == [Excursion { side: :above, start: 0, end: 10, depth: F64(1).ldexp(-53), deepest_at: 0 }]
-  expect tube_of(reference, time: 0.5, value: 0.15).check(recording).passes()
+  expect tube_of(reference, value: 0.15).check(recording).passes()
 }
 
 test "a signal that stops at 0.1 on its way from 1 to 0 is just short of 90%" {
   step = Step { start: 0, end: 10, from: 1, to: 0 }
-  tube = Tube.new(curve_of([(0, 1), (1, 0), (10, 0)]), Tolerance { time: 0.5, value: 1 }, [step])
+  tube = tube_of([(0, 1), (1, 0), (10, 0)], steps: [step])
   report = tube.check(curve_of([(0, 1), (1, 0.1), (10, 0.1)]))
   response = response_in(report)
   expect report.passes()

@@ -165,7 +165,7 @@ fn random_case(edit rng: random.Rng) -> Case {
   Case { reference, actual, time: [0, 0, 1, 1, 2, 3, 7][rng.below(7)], value: rng.below(3) }
 }
 
-fn expect_agreement(case: Case, second: F64, volt: F64, margin: Margin) {
+fn expect_excursions_to_agree(case: Case, second: F64, volt: F64, margin: Margin) {
   reference = scaled(case.reference, second, volt)
   tube = tube_of(reference, time: F64(case.time) * second, value: F64(case.value) * volt)
   report = tube.check(curve_of(scaled(case.actual, second, volt)))
@@ -197,7 +197,7 @@ test "excursions agree with the model, in any units" (seed: Int) {
     case = random_case(edit rng)
     second = units()[rng.below(4)]
     volt = units()[rng.below(4)]
-    expect_agreement(case, second, volt, Margin { time: 1e-12, depth: 1e-12 })
+    expect_excursions_to_agree(case, second, volt, Margin { time: 1e-12, depth: 1e-12 })
   }
 }
 
@@ -215,7 +215,10 @@ test "excursions come in the order that the signal made them, however coarse the
     var case = random_case(edit rng)
     case.reference = restamped(case.reference, origin, tick)
     case.actual = restamped(case.actual, origin, tick)
-    expect_agreement(case, 1, 1, Margin { time: 1e-12 + F64(origin) * F64.epsilon(), depth: 1e-12 })
+    expect_excursions_to_agree(case, 1, 1, Margin {
+      time: 1e-12 + F64(origin) * F64.epsilon(),
+      depth: 1e-12,
+    })
   }
 }
 
@@ -236,7 +239,7 @@ test "excursions agree with the model where huge values are mixed with small one
     var case = random_case(edit rng)
     case.reference = with_spikes(edit rng, case.reference)
     if rng.chance(0.3) { case.actual = with_spikes(edit rng, case.actual) }
-    expect_agreement(case, 1, 1, Margin { time: 1e-5, depth: F64.infinity() })
+    expect_excursions_to_agree(case, 1, 1, Margin { time: 1e-5, depth: F64.infinity() })
   }
 }
 
@@ -291,7 +294,7 @@ test "near misses are judged exactly, and their times and depths are only rounde
 
     scales: List<F64> = [1, F64(1).ldexp(-900), F64(1).ldexp(900)]
     margin = Margin { time: 1 + 1e-6 * F64(longest), depth: 1e-14 * F64(cell) }
-    expect_agreement(case, scales[rng.below(3)], scales[rng.below(3)], margin)
+    expect_excursions_to_agree(case, scales[rng.below(3)], scales[rng.below(3)], margin)
   }
 }
 

@@ -1,27 +1,24 @@
-import curvetube { Excursion, Report, Step, Tolerance, Tube }
-import ./helpers { curve_of, ends_of, log_of, lost, tube_of }
-
-fn check(points: [(F64, F64)], longest_pause: F64? = none) -> Report {
-  tube_of([(0, 0), (10, 0)], time: 0.5, value: 1).check(log_of(points, longest_pause))
-}
+import curvetube { Excursion, Step }
+import ./helpers { against_flat, edge, ends_of, flat, log_of, lost, tube_of }
 
 test "time in a dropout is missing, however short it is" {
-  report = check([(0, 0), (2, 0), (3, lost), (5, 0), (10, 0)])
+  report = against_flat([(0, 0), (2, 0), (3, lost), (5, 0), (10, 0)])
   expect not report.passes() and report.excursions == []
   expect ends_of(report.missing) == [(2, 5)]
 
   next = F64(2).nextafter(3)
-  expect ends_of(check([(0, 0), (2, 0), (2, lost), (next, 0), (10, 0)]).missing) == [(2, next)]
+  expect ends_of(against_flat([(0, 0), (2, 0), (2, lost), (next, 0), (10, 0)]).missing)
+    == [(2, next)]
 }
 
 test "a pause is only missing past the longest that was given" {
   paused: List<(F64, F64)> = [(0, 0), (2, 0), (4, 0), (8, 0), (10, 0)]
-  expect check(paused).passes() and check(paused, 4).passes()
-  expect ends_of(check(paused, 2).missing) == [(4, 8)]
+  expect against_flat(paused).passes() and against_flat(paused, longest_pause: 4).passes()
+  expect ends_of(against_flat(paused, longest_pause: 2).missing) == [(4, 8)]
 }
 
 test "a lone reading is judged, and an excursion stops where a dropout starts" {
-  report = check([(0, 0), (2, 4), (3, lost), (4, -3), (5, lost), (6, 2), (8, 0), (10, 0)])
+  report = against_flat([(0, 0), (2, 4), (3, lost), (4, -3), (5, lost), (6, 2), (8, 0), (10, 0)])
   expect ends_of(report.missing) == [(2, 4), (4, 6)]
   expect report.excursions == [
     Excursion { side: :above, start: 0.5, end: 2, depth: 3, deepest_at: 2 },
@@ -35,19 +32,18 @@ test "a dropout is only missing where the reference covers it" {
     log_of([(-2, 0), (-1, lost), (1, 0), (4, 0), (4, lost), (4, 0.5), (10, 0), (11, lost), (12, 0)])
 
   expect ends_of(recording.dropouts()) == [(-2, 1), (10, 12)]
-  report = tube_of([(0, 0), (10, 0)], time: 0.5, value: 1).check(recording)
+  report = tube_of(flat).check(recording)
   expect ends_of(report.missing) == [(0, 1)] and report.excursions == []
 }
 
 test "a recording with no good reading in the reference's time is all missing" {
-  expect ends_of(check([(0, lost), (10, lost)]).missing) == [(0, 10)]
-  expect ends_of(check([(-1, 0), (5, lost), (11, 0)]).missing) == [(0, 10)]
+  expect ends_of(against_flat([(0, lost), (10, lost)]).missing) == [(0, 10)]
+  expect ends_of(against_flat([(-1, 0), (5, lost), (11, 0)]).missing) == [(0, 10)]
 }
 
 test "a step that shares time with a dropout isn't measured, and one that only touches one is" {
   step = Step { start: 4, end: 7, from: 0, to: 8 }
-  reference = curve_of([(0, 0), (4, 0), (5, 8), (10, 8)])
-  tube = Tube.new(reference, Tolerance { time: 0.5, value: 1 }, [step, Step { ..step, end: 10 }])
+  tube = tube_of(edge, steps: [step, Step { ..step, end: 10 }])
   report = tube.check(log_of([
     (0, 0),
     (2, lost),

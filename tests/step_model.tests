@@ -116,7 +116,7 @@ fn random_points_after(edit rng: random.Rng, origin: Int) -> List<Point> {
 }
 
 // Draws two curves whose clock starts at `origin`, and three steps.
-fn expect_agreement(edit rng: random.Rng, origin: Int, second: F64, volt: F64) {
+fn expect_steps_to_agree(edit rng: random.Rng, origin: Int, second: F64, volt: F64) {
   reference = random_points_after(edit rng, origin)
   actual = random_points_after(edit rng, origin)
   (first, last) = (reference[0].time, reference[reference.size - 1].time)
@@ -144,7 +144,7 @@ test "steps agree with the model, in any units" (seed: Int) {
   for _ in 0..20 {
     second = units()[rng.below(4)]
     volt = units()[rng.below(4)]
-    expect_agreement(edit rng, 0, second, volt)
+    expect_steps_to_agree(edit rng, 0, second, volt)
   }
 }
 
@@ -154,7 +154,7 @@ test "steps agree with the model, whenever the clock started" (seed: Int) {
   for _ in 0..10 {
     reach = 1 << rng.between(20, 52)
     origin = rng.between(-reach, reach)
-    expect_agreement(edit rng, origin, 1, 1)
+    expect_steps_to_agree(edit rng, origin, 1, 1)
   }
 }
 

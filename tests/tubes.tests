@@ -1,5 +1,5 @@
 import curvetube { Band, Step, Tolerance, Tube }
-import ./helpers { curve_of, tube_of }
+import ./helpers { curve_of, flat, tube_of, usual }
 
 test "the time allowance opens the tube along an edge" {
   tube = tube_of([(0, 0), (4, 0), (6, 8), (10, 8)], time: 1, value: 0.5)
@@ -42,13 +42,13 @@ test "a tube needs a reference, and allowances that make sense" {
 }
 
 test "a tube with several faults is refused for the first" {
-  (empty, steady) = (curve_of([]), curve_of([(0, 0), (10, 0)]))
-  (bad, good) = (Tolerance { time: -1, value: 1 }, Tolerance { time: 0.5, value: 1 })
+  (empty, steady) = (curve_of([]), curve_of(flat))
+  bad = Tolerance { ..usual, time: -1 }
   malformed = Step { start: 0, end: 0, from: 0, to: 8 }
   too_long = Step { ..malformed, end: 11 }
   expect Tube.new(empty, bad, [malformed], joining_time: -1) fails :empty_reference
   expect Tube.new(steady, bad, [malformed], joining_time: -1) fails :invalid_tolerance
-  expect Tube.new(steady, good, [malformed], joining_time: -1) fails :invalid_joining_time
-  expect Tube.new(steady, good, [malformed]) fails :invalid_step(0)
-  expect Tube.new(steady, good, [too_long, malformed]) fails :step_outside_reference(0)
+  expect Tube.new(steady, usual, [malformed], joining_time: -1) fails :invalid_joining_time
+  expect Tube.new(steady, usual, [malformed]) fails :invalid_step(0)
+  expect Tube.new(steady, usual, [too_long, malformed]) fails :step_outside_reference(0)
 }
