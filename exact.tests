@@ -1,4 +1,4 @@
-test "it agrees with whole numbers" (a: i16, b: i16, c: i16) {
+test "exact arithmetic agrees with whole numbers" (a: i16, b: i16, c: i16) {
   result = Exact(F64(a)).mul(Exact(F64(b))).sub(Exact(F64(c))).add(Exact(0.5))
   expect result.divide_to_float(Exact(0.5)) == F64(2 * (Int(a) * b - c) + 1)
 }

@@ -88,7 +88,7 @@ fn any_line_over(edit rng: random.Rng, span: Span) -> Line {
 }
 
 // If either law failed or panicked for any numbers at all, the proof would be about nothing.
-test "the laws hold where huge and tiny numbers are mixed" (seed: Int) {
+test "both laws about overruns hold where huge and tiny numbers are mixed" (seed: Int) {
   var rng = random.new(seed)
   for _ in 0..50 {
     times = List.filled_by(3, _ => any_number(edit rng)).sorted()

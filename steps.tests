@@ -81,7 +81,7 @@ test "a signal that's past the target by less than a rounding at the step's end 
     and share.is_near(F64(1).ldexp(-54), 1e-30)
 }
 
-test "one that's past it by as little at the step's start does too, and one that's short doesn't" {
+test "a signal that's barely past the target at the start overshoots, and one that's short doesn't" {
   step = Step { start: 2, end: 3, from: 0, to: 0.3333333333333333 }
   expect response_of([(0, 1), (3, 0)], step)?.overshoot is some(share) and 0 < share < 1e-15
   expect response_of([(0, 0), (3, 1)], Step { ..step, from: 1, start: 1 })?.overshoot == 0
@@ -111,7 +111,7 @@ test "a signal that's outside the band by less than a rounding at the step's end
   expect response_of([(0, 0), (3, sign)], step) is some(response) and response.settling_time is none
 }
 
-test "one that's outside by as little at the step's start takes a moment to settle" {
+test "a signal that's barely outside the band at the step's start takes a moment to settle" {
   step = Step { start: 2, end: 3, from: 0.6666666666666666, to: 0, settling_band: 0.5 }
   expect response_of([(0, 1), (3, 0)], step)?.settling_time == F64(1).ldexp(-54)
 }
@@ -137,7 +137,7 @@ test "a rise time is the same however long the step waited for it" {
   expect response?.rise_time == 8
 }
 
-test "the levels and the band can be chosen" {
+test "a step's rise levels and settling band can be chosen" {
   step = Step { ..up, rise_from: 0, rise_to: 1, settling_band: 0.25 }
   response = response_of([(10, 0), (30, 100), (50, 100)], step)
   expect response?.rise_time == 20 and response?.settling_time == 15

@@ -17,7 +17,7 @@ test "two excursions join if the time back inside is no longer than the joining 
     == [Excursion { side: :above, start: 0.5, end: 4.75, depth: 3, deepest_at: 4 }]
 }
 
-test "any number join in a row, and the first of the deepest gives the time" {
+test "any number of excursions join in a row, and the first of the deepest gives the time" {
   dips: List<(F64, F64)> = [
     (0, 0),
     (1, -2),
@@ -117,7 +117,7 @@ test "nothing joins across a dropout in the recording, however short it is" {
   expect outline(inside) == [(:above, 0, 1), (:above, 9, 10)]
 }
 
-test "nor across one in the reference" {
+test "nothing joins across a dropout in the reference" {
   tube = tube_of([(0, 0), (4, 0), (5, lost), (6, 0), (10, 0)], joining_time: 1e300)
   expect outline(tube.check(curve_of([(0, 2), (10, 2)]))) == [(:above, 0, 4), (:above, 6, 10)]
 }

@@ -1,7 +1,7 @@
 import curvetube { Excursion, Step }
 import ./helpers { against_flat, edge, ends_of, flat, log_of, lost, tube_of }
 
-test "time in a dropout is missing, however short it is" {
+test "time in a recording's dropout is missing, however short it is" {
   report = against_flat([(0, 0), (2, 0), (3, lost), (5, 0), (10, 0)])
   expect not report.passes() and report.excursions == []
   expect ends_of(report.missing) == [(2, 5)]
@@ -17,7 +17,7 @@ test "a pause is only missing past the longest that was given" {
   expect ends_of(against_flat(paused, longest_pause: 2).missing) == [(4, 8)]
 }
 
-test "a lone reading is judged, and an excursion stops where a dropout starts" {
+test "a recording's lone reading is judged, and an excursion stops where a dropout starts" {
   report = against_flat([(0, 0), (2, 4), (3, lost), (4, -3), (5, lost), (6, 2), (8, 0), (10, 0)])
   expect ends_of(report.missing) == [(2, 4), (4, 6)]
   expect report.excursions == [

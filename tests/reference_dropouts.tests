@@ -10,20 +10,20 @@ test "there's no band in a dropout, and the time allowance doesn't reach across 
   expect tube.band_at(6) == Band { low: 7, high: 9 }
 }
 
-test "a dropout is unjudged, and doesn't fail a recording" {
+test "a reference's dropout is unjudged, and doesn't fail a recording" {
   recording = each(log_of(broken), curve_of([(0, 0), (4, 0), (5, 99), (6, 8), (10, 8)]))
   report = tube_of(broken, time: 3).check(recording)
   expect report.passes() and ends_of(report.unjudged) == [(4, 6)]
 }
 
-test "an excursion starts where a dropout ends" {
+test "an excursion starts where the reference's dropout ends" {
   report = tube_of(broken, time: 3).check(curve_of(flat))
   expect report.excursions
     == [Excursion { side: :below, start: 6, end: 10, depth: 7, deepest_at: 6 }]
   expect report.missing == [] and ends_of(report.unjudged) == [(4, 6)]
 }
 
-test "nothing is missing in a dropout" {
+test "nothing is missing in the reference's dropout" {
   report = tube_of(broken, time: 3).check(log_of([(0, 0), (3, 0), (5, lost), (7, 8), (10, 8)]))
   expect report.excursions == []
   expect ends_of(report.missing) == [(3, 4), (6, 7)] and ends_of(report.unjudged) == [(4, 6)]
@@ -32,7 +32,7 @@ test "nothing is missing in a dropout" {
   expect ends_of(empty.missing) == [(0, 4), (6, 10)] and ends_of(empty.unjudged) == [(4, 6)]
 }
 
-test "a lone reading judges its one instant, or finds it missing" {
+test "a reference's lone reading judges its one instant, or finds it missing" {
   tube = tube_of([(0, 0), (1, lost), (5, 4), (6, lost), (10, 0)], time: 3)
   expect tube.check(curve_of(flat)).excursions
     == [Excursion { side: :below, start: 5, end: 5, depth: 3, deepest_at: 5 }]
@@ -59,7 +59,7 @@ test "the time after a reference's last good reading is unjudged" {
   expect reference.dropouts() == [] and tube.band_at(5) is none
 }
 
-test "so is the time before its first, and spans that meet at a lone reading stay separate" {
+test "time before a reference's first good reading is unjudged, and spans that meet stay separate" {
   patchy = log_of([(0, lost), (2, 0), (3, 0), (4, lost), (5, 0), (8, lost)])
   itself = Tube.new(patchy, usual).check(patchy)
   expect itself.passes() and ends_of(itself.unjudged) == [(0, 2), (3, 5), (5, 8)]

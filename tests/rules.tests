@@ -60,7 +60,7 @@ test "widening by the least amount never turns a pass into a failure" (seed: Int
 }
 
 // The recording has the reference's dropouts or none, since otherwise it would never pass.
-test "nor does it if the curves have dropouts" (seed: Int) {
+test "widening never turns a pass into a failure where the curves have dropouts" (seed: Int) {
   var rng = random.new(seed)
   unbroken = random_curve(edit rng)
   moved = Curve.new(unbroken.samples.map(sample => Sample { ..sample, value: rng.float() }))
