@@ -28,7 +28,7 @@ pub fn Corner.is_above(self, other: Corner) -> Bool {
     return @point.value > other.point.value
   }
 
-  @line().is_higher_at(@point.time, other.line(), other.point.time)
+  @line().scaled_gap_across(@point.time, other.line(), other.point.time).sign() > 0
 }
 
 fn Corner.line(self) -> Line { @slope else Line.level(@point.value) }

@@ -67,16 +67,14 @@ pub spec fn Line.is_under(self, point: Sample) -> Bool {
 
 // Returns the exact gap times the durations of both lines, which takes no division.
 pub fn Line.scaled_gap_over(self, other: Line, time: F64) -> Exact {
-  mine = @scaled_value_at(time).mul(other.exact_duration())
-  theirs = other.scaled_value_at(time).mul(@exact_duration())
-  mine.sub(theirs)
+  @scaled_gap_across(time, other, time)
 }
 
-// Says whether this line's exact value at one time is above the other's at another.
-pub fn Line.is_higher_at(self, time: F64, other: Line, other_time: F64) -> Bool {
+// The same, but each line is read at a time of its own.
+pub fn Line.scaled_gap_across(self, time: F64, other: Line, other_time: F64) -> Exact {
   mine = @scaled_value_at(time).mul(other.exact_duration())
   theirs = other.scaled_value_at(other_time).mul(@exact_duration())
-  mine.sub(theirs).sign() > 0
+  mine.sub(theirs)
 }
 
 // Returns how far the line is past `to`, as a share of the way from `from`. It rounds only once.
@@ -85,8 +83,8 @@ pub fn Line.share_past(self, time: F64, from: F64, to: F64) -> F64 {
   @scaled_gap_over(Line.level(to), time).divide_to_float(way.mul(@exact_duration()))
 }
 
-// Returns how long after `origin` a slope is at a level. It rounds only once.
-pub fn Line.time_to_level(self, origin: F64, level: F64) -> F64 {
+// Returns how long after `origin` a slope is at a level. This is slow, but rounds only once.
+pub fn Line.nearest_time_to(self, origin: F64, level: F64) -> F64 {
   fall = Exact(@start.value).sub(Exact(@end.value))
   @scaled_gap_over(Line.level(level), origin).divide_to_float(fall)
 }

@@ -1,4 +1,9 @@
 // Rise time, overshoot and settling time.
+//
+// Where a step starts or ends between samples, an F64 may not hold the signal's value there. The
+// peak, overshoot and settling time use the exact value, as a Corner, since rounding must never
+// hide an overshoot or call a signal settled. The rise time uses the nearest F64, and that's meant:
+// a signal that's within a rounding of a level counts as on it, and so keeps its rise time.
 
 part proofs/steps
 
@@ -199,6 +204,8 @@ fn peak_candidates(window: Window, step: Step) -> [Corner; 3] {
 
   claim are_candidates(result, window, step)
 
+  // With no sample, the end fills the middle place too. A repeat can't change which corner is
+  // farthest, and three in every case need no list.
   var farthest = window.samples.first() else return [window.first, window.last, window.last]
   for sample in window.samples {
     if step.is_past(sample.value, farthest.value) { farthest = sample }
@@ -250,6 +257,7 @@ fn overshoot_at(corner: Corner, step: Step) -> F64 {
   share
 }
 
+// These samples are the window's points, so the values at its two ends are rounded.
 fn rise_time(samples: [Sample], step: Step) -> F64? {
   first_level = interpolate(step.from, step.to, step.rise_from)
   last_level = interpolate(step.from, step.to, step.rise_to)
@@ -267,7 +275,7 @@ fn Step.has_reached(self, sample: Sample, level: F64) -> Bool { not @is_past(lev
 fn time_to_reach(origin: F64, samples: [Sample], step: Step, level: F64) -> F64? {
   index = try samples.find_where(sample => step.has_reached(sample, level))
   if samples[index].value == level { return samples[index].time - origin }
-  time_to_level(origin, try samples.get(index - 1), samples[index], level)
+  interpolated_time_to(origin, try samples.get(index - 1), samples[index], level)
 }
 
 fn settling_time(window: Window, step: Step) -> F64? {
@@ -297,7 +305,8 @@ fn edge_passed(corner: Corner, low: F64, high: F64) -> F64? {
   if corner.is_above(corner.moved_to(high)) { high } else { none }
 }
 
-// A corner's rounded value could be on the edge itself, so this goes by the line that it's on.
+// Two samples have exact values, so floats are enough between them. A corner that was cut from a
+// slope has a rounded value, which could be on the edge itself, so that goes by the exact slope.
 fn time_to_enter(origin: F64, outside: Corner, inside: Corner, edge: F64) -> F64 {
   proved require is_valid([outside.point, inside.point]),
     is_in_range(origin),
@@ -310,9 +319,9 @@ fn time_to_enter(origin: F64, outside: Corner, inside: Corner, edge: F64) -> F64
   claim outside.point.time - origin <= result <= inside.point.time - origin
 
   line = (outside.slope else inside.slope)
-    else return time_to_level(origin, outside.point, inside.point, edge)
+    else return interpolated_time_to(origin, outside.point, inside.point, edge)
 
-  time = line.time_to_level(origin, edge)
+  time = line.nearest_time_to(origin, edge)
   if not (outside.point.time - origin <= time <= inside.point.time - origin) {
     panic("a signal enters the band between a corner outside it and the next")
   }
@@ -321,8 +330,10 @@ fn time_to_enter(origin: F64, outside: Corner, inside: Corner, edge: F64) -> F64
 }
 
 // Returns how long after `origin` the line between two samples passes a level between their values.
-// That's subtracted first, since a large clock has few digits left for a time between samples.
-fn time_to_level(origin: F64, before: Sample, after: Sample, level: F64) -> F64 {
+// It works in floats, so it's fast, but its last digits can differ from `Line.nearest_time_to`'s.
+// The origin is subtracted first, since a large clock has few digits left for a time between
+// samples.
+fn interpolated_time_to(origin: F64, before: Sample, after: Sample, level: F64) -> F64 {
   claim if is_valid([before, after])
       and is_in_range(origin)
       and origin <= before.time

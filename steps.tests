@@ -63,6 +63,11 @@ test "a step that starts or ends between samples, exactly on a level, is on that
   expect response_of(on_the_band, Step { ..up, end: 98 })?.settling_time == 88
 }
 
+test "a signal that starts less than a rounding past a level still has a rise time" {
+  step = Step { start: 1, end: 3, from: 0.3333333333333333, to: 1, rise_from: 0, rise_to: 1 }
+  expect response_of([(0, 0), (3, 1)], step)?.rise_time == 2
+}
+
 test "a step that's as far at its end as at its start peaks at its start" {
   dip: List<(F64, F64)> = [(0, 3), (5, 0), (10, 1)]
   expect response_of(dip, Step { start: 4, end: 8, from: -4, to: -2 })?.peak
