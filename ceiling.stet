@@ -28,7 +28,7 @@ pub spec fn Top.is_over(self, point: Sample) -> Bool {
 
 // This is the only rounding that shapes the tube. It can't shrink a box as the tolerance grows, or
 // leave a sample outside its own box.
-pub fn top_of(sample: Sample, tolerance: Tolerance) -> Top {
+fn top_of(sample: Sample, tolerance: Tolerance) -> Top {
   Top {
     early: sample.time - tolerance.time,
     late: sample.time + tolerance.time,

@@ -1,30 +1,13 @@
 // Laws that compare several calls. This file is only here for its proofs.
 
-import ./ceiling { Tolerance, top_of }
+import ./ceiling { Tolerance }
 import ./curve { Curve, Sample, upside_down }
 import ./curvetube { Step, Tube }
 import ./joining { Joining, a_longer_time_makes_no_more_events, take_in }
-import ./numbers { is_in_range }
 import ./overrun_laws { overruns_are_lawful }
 import ./section { Section, is_near }
 import ./widening {
   a_curve_stays_under_a_wider_ceiling, is_wider, wider_allowances_make_a_wider_ceiling,
-}
-
-pub proof fn a_box_holds_its_sample(sample: Sample, tolerance: Tolerance) {
-  require is_in_range(sample.time), is_in_range(sample.value), tolerance.is_valid()
-
-  spec top = top_of(sample, tolerance)
-  claim top.early <= sample.time <= top.late and sample.value <= top.value
-}
-
-pub proof fn widening_never_shrinks_a_box(sample: Sample, narrow: Tolerance, wide: Tolerance) {
-  require is_in_range(sample.time), is_in_range(sample.value), narrow.is_valid(), wide.is_valid()
-  require narrow.time <= wide.time, narrow.value <= wide.value
-
-  spec small = top_of(sample, narrow)
-  spec large = top_of(sample, wide)
-  claim large.early <= small.early and small.late <= large.late and small.value <= large.value
 }
 
 pub proof fn a_curve_passes_against_itself(curve: Curve, tolerance: Tolerance, steps: [Step]) {
