@@ -198,10 +198,10 @@ The prover can follow comparisons of floats, but not the exact arithmetic that s
 
 - **Whether the line between two samples leaves the tube,** even where the tube's edge is level (`find_overrun`). A check could miss an excursion between samples, and still meet all of the rules above.
 - **Whether a sample is outside a sloping edge** (`Line.gap_over`). For a sample against a level edge, that's proved.
-- **The two laws behind widening,** in overrun_laws.stet. A signal that stays under an edge stays under a higher one, and one that stays under before and after some time stays under throughout. Without those laws, it's still proved that widening moves neither edge of the tube in, going by the ends of each edge's lines (`Line.is_plainly_under`, which is tested).
+- **The two laws behind widening,** in proofs/overrun_laws.stet. A signal that stays under an edge stays under a higher one, and one that stays under before and after some time stays under throughout. Without those laws, it's still proved that widening moves neither edge of the tube in, going by the ends of each edge's lines (`Line.is_plainly_under`, which is tested).
 - **The signal where a step starts or ends between two samples:** its value, its overshoot, and which side it's on if that value rounds to `to` or to an edge of the settling band (corner.stet and line.stet).
 
-The claims are on `Tube.new`, `Tube.check` and `Tube.band_at` in curvetube.stet, and in proved.stet. Those about curves are in curve.stet, those about joining use the terms in joining.stet, and those about trimming are on `without_overlaps` in trimming.stet.
+The claims are on `Tube.new`, `Tube.check` and `Tube.band_at` in curvetube.stet, and in proofs/proved.stet. Those about curves are in curve.stet, those about joining use the terms in joining.stet, and those about trimming are on `without_overlaps` in trimming.stet.
 
 ## What's only tested
 

@@ -5,9 +5,9 @@ part proofs/section
 import ./ceiling { Ceiling, Tolerance }
 import ./curve { Curve, Sample, a_mirror_has_the_same_stretches, is_valid, upside_down }
 import ./excursions { Excursion, are_in_order, are_within, is_reported }
+import ./proofs/verdict { samples_in_their_boxes_stay_under, stays_under }
 import ./spans { Span }
 import ./sweep { find_excursions }
-import ./verdict { samples_in_their_boxes_stay_under, stays_under }
 
 pub type Section {
   pub readonly span: Span,

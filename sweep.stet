@@ -7,10 +7,10 @@ import ./crossing { Overrun, find_overrun }
 import ./curve { Sample, is_valid, upside_down }
 import ./excursions { Excursion, Side, are_in_order, are_within, is_reported }
 import ./line { Line }
+import ./proofs/verdict { bend_is_clear, leg_is_clear, sample_is_clear, stays_under }
 import ./ranking { Ranked, in_signal_order, rank_at }
 import ./spans { Span }
 import ./trimming { without_overlaps }
-import ./verdict { bend_is_clear, leg_is_clear, sample_is_clear, stays_under }
 
 // Returns the excursions within `span`, which the recording and the tube both have to cover.
 pub fn find_excursions(

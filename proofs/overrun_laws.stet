@@ -4,10 +4,10 @@
 // lines at some time in the span. The prover can't follow that arithmetic, so they're only tested.
 // They're ordinary functions so that the tests and the proof can use the same words.
 
-import ./ceiling { Lines }
-import ./crossing { find_overrun }
-import ./line { Line }
-import ./spans { Span }
+import ../ceiling { Lines }
+import ../crossing { find_overrun }
+import ../line { Line }
+import ../spans { Span }
 
 // A signal that's clear of some lines is clear of higher ones, for any part of that time.
 pub fn raising_keeps_it_clear(

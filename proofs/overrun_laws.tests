@@ -1,5 +1,5 @@
 import random
-import ./curve { Sample }
+import ../curve { Sample }
 
 // Draws numbers from a small grid, so that lines often touch. Most units make those round.
 type Drawer { rng: random.Rng, second: F64, volt: F64 }

@@ -1,11 +1,11 @@
 // Laws that compare several calls. This file is only here for its proofs.
 
-import ./ceiling { Tolerance }
-import ./curve { Curve, Sample, upside_down }
-import ./curvetube { Step, Tube }
-import ./joining { Joining, a_longer_time_makes_no_more_events, take_in }
+import ../ceiling { Tolerance }
+import ../curve { Curve, Sample, upside_down }
+import ../curvetube { Step, Tube }
+import ../joining { Joining, a_longer_time_makes_no_more_events, take_in }
+import ../section { Section, is_near }
 import ./overrun_laws { overruns_are_lawful }
-import ./section { Section, is_near }
 import ./widening {
   a_curve_stays_under_a_wider_ceiling, is_wider, wider_allowances_make_a_wider_ceiling,
 }

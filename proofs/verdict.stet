@@ -1,12 +1,12 @@
 // What it means for a curve to stay under a ceiling. This file is only here for claims.
 
-import ./ceiling {
+import ../ceiling {
   Ceiling, Lines, a_ceiling_is_over_each_box, a_ceiling_is_over_lines_between_boxes,
 }
-import ./crossing { find_overrun }
-import ./curve { Sample }
-import ./line { Line }
-import ./spans { Span }
+import ../crossing { find_overrun }
+import ../curve { Sample }
+import ../line { Line }
+import ../spans { Span }
 
 // Compares every piece of the ceiling with every sample, and with the line that leads to it.
 pub spec fn stays_under(ceiling: Ceiling, samples: [Sample]) -> Bool {

@@ -1,17 +1,17 @@
 // Why a wider tube passes whatever a narrower one does. This file is only here for its proofs.
 
-import ./ceiling {
+import ../ceiling {
   Ceiling, Lines, Tolerance, a_ceiling_is_made_of_edges, a_ceiling_is_over_each_box,
   a_ceiling_is_over_lines_between_boxes, is_corner_line,
 }
-import ./crossing { is_plainly_clear }
-import ./curve { Sample, is_valid }
-import ./line { Line }
+import ../crossing { is_plainly_clear }
+import ../curve { Sample, is_valid }
+import ../line { Line }
+import ../spans { Span }
 import ./overrun_laws {
   can_compare, can_read, is_in_reach, splicing_keeps_it_clear, overruns_are_lawful,
   raising_keeps_it_clear,
 }
-import ./spans { Span }
 import ./verdict { bend_is_clear, is_clear, sample_is_clear, stays_under, leg_is_clear }
 
 // Says whether one ceiling spans the same time as another, and each of its boxes holds the other's.
