@@ -283,6 +283,7 @@ fn settling_time(window: Window, step: Step) -> F64? {
 
   claim is_settling_time(result, window.corners(), step)
 
+  proof a_window_has_its_corners_in_order(window)
   margin = step.settling_band * (step.to - step.from).abs()
   low = step.to - margin
   high = step.to + margin

@@ -19,6 +19,13 @@ spec fn are_candidates(corners: [Corner; 3], window: Window, step: Step) -> Bool
     }
 }
 
+proof fn a_window_has_its_corners_in_order(window: Window) {
+  spec corners = window.corners()
+  claim corners.size == window.samples.size + 2
+  claim identical(corners[0], window.first) and identical(corners[corners.size - 1], window.last)
+  claim every i, sample in window.samples { identical(corners[i + 1], Corner.at(sample)) }
+}
+
 // What's true of the candidates is true of all of the corners.
 proof fn the_candidates_are_enough(candidates: [Corner; 3], window: Window, step: Step) {
   require step.is_valid(), window.fits(step), are_candidates(candidates, window, step)
@@ -33,8 +40,7 @@ proof fn the_candidates_are_enough(candidates: [Corner; 3], window: Window, step
   }
 
   spec (corners, farthest) = (window.corners(), candidates[1])
-  prove identical(corners[0], window.first) and identical(corners[corners.size - 1], window.last)
-  prove every i, sample in window.samples { identical(corners[i + 1], Corner.at(sample)) }
+  a_window_has_its_corners_in_order(window)
   prove every candidate in candidates {
     any corner in corners { identical(corner, candidate) }
   }
