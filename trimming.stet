@@ -12,7 +12,7 @@ pub fn without_overlaps(found: [Excursion]) -> List<Excursion> {
     result[i].side == each.side and result[i].depth == each.depth
   }
 
-  // No time is lost.
+  // No time is dropped.
   claim every each in found {
     every time: F64 {
       if each.has(time) {
