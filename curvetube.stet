@@ -226,6 +226,8 @@ internal fn Tube.excursions_of(self, recording: Curve) -> List<Excursion> {
 
     // The sections so far have all been judged.
     invariant found.is_empty() == every j in 0..i { @sections[j].holds(recording) }
+
+    // Each sample that's outside one of them is in an excursion.
     invariant every j in 0..i { @sections[j].has_reported(recording.samples, found) }
 
     found.append(section.excursions_of(recording, mirrored))

@@ -23,11 +23,6 @@ pub fn Curve.missing_from(self, wanted: Span) -> List<Span> {
     invariant start == if i == 0 { wanted.start } else { recorded[i - 1].end }
     invariant include_each_dropout(missing, recorded[..i])
     invariant every span in missing { @covers_none_of(span) }
-    invariant if i == 0 {
-      missing.is_empty()
-    } else {
-      missing.is_empty() == (i == 1 and recorded[0].start <= wanted.start)
-    }
 
     invariant every time: F64 {
       if i > 0 and wanted.start <= time <= start and not @covers(time) {

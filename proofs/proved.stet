@@ -222,6 +222,7 @@ pub proof fn a_longer_joining_time_never_gives_more_excursions(
     after.excursions.size <= before.excursions.size
   }
 
+  // Both tubes join the same parts, and any two that the shorter time joins, the longer does too.
   if Tube.new(reference, tolerance, steps, shorter) returns tube
       and tube.excursions_of(recording) returns parts
       and reference.uncovered_time() returns unjudged
